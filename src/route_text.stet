@@ -1,0 +1,54 @@
+// Tables as text. A line has one or more blocks and then their attributes, and # begins a comment.
+import ./attribute_text { Mistake }
+import ./blocks { Block }
+import ./routes { Announcement, Table }
+
+pub data BadLine { number: Int, reason: Text }
+
+BadLine is Shown {
+  fn text(self) -> Text { "line {@number}: {@reason}" }
+}
+
+pub fn parse_table(text: Str) -> Table {
+  var table = Table()
+  each_line(text, words => {
+    announcement = parse_announcement(words)
+    for block in announcement.blocks {
+      if table.has(block) { fail Mistake { reason: "{block} is listed twice" } }
+      table[block] = announcement.attributes
+    }
+  })
+
+  table
+}
+
+// Prints a line for each block, in order of address.
+pub fn print_table<E>(table: Table, add: fn([u8]) fails E) {
+  for block in table.keys().sorted() { add("{block} {attribute_text.print(table[block].value)}\n") }
+}
+
+// Passes on the words of each line that has any.
+fn each_line(text: Str, handle: fn([Str]) fails Mistake) {
+  for index, line in text.lines() {
+    words = line.cut('#').0.words().list()
+    if words.is_empty() { continue }
+    handle(words) catch mistake { fail BadLine { number: index + 1, reason: mistake.reason } }
+  }
+}
+
+fn parse_announcement(words: [Str]) -> Announcement {
+  block_count = words.find_where(word => not word[0].is_digit()) else words.size
+  blocks = parse_blocks(words[..block_count])
+  Announcement { attributes: Frozen.of(attribute_text.parse(words[block_count..])), blocks }
+}
+
+fn parse_blocks(words: [Str]) -> List<Block> {
+  if words.is_empty() {
+    fail Mistake { reason: "expected a block, such as 203.0.113.0/24" }
+  }
+
+  words.map(word => {
+    Block.parse(word)
+      else fail Mistake { reason: "`{word}` isn't an IPv4 block with no bits set past its length" }
+  })
+}

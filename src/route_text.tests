@@ -1,0 +1,34 @@
+fn printed(table: Table) -> Text {
+  var out = List<u8>()
+  print_table(table, bytes => out.extend(bytes))
+  out.into_text() else panic("a table prints as UTF-8")
+}
+
+test "a table prints a line for each block, in order of address" {
+  plan = """
+    # Comments and blank lines are skipped.
+
+    10.0.0.0/16 9.0.0.0/8 path=1 next-hop=1.1.1.1  # So is this.
+    10.0.0.0/8 next-hop=2.2.2.2 path= med=5
+    """
+  expect printed(parse_table(plan)) == """
+    9.0.0.0/8 next-hop=1.1.1.1 path=1 origin=igp
+    10.0.0.0/8 next-hop=2.2.2.2 path= origin=igp med=5
+    10.0.0.0/16 next-hop=1.1.1.1 path=1 origin=igp
+
+    """
+  expect parse_table(printed(parse_table(plan))) == parse_table(plan)
+}
+
+test "a mistake in a table is refused with its line" {
+  (line, reason) = each(
+    ("9.0.0.0/8 next-hop=1.1.1.1 path=1", "9.0.0.0/8 is listed twice"),
+    ("next-hop=1.1.1.1 path=1", "expected a block, such as 203.0.113.0/24"),
+    ("8.0.0.1/8 path=1", "`8.0.0.1/8` isn't an IPv4 block with no bits set past its length"),
+    ("8.0.0.0/8", "`next-hop` is missing"),
+  )
+  expect parse_table("9.0.0.0/8 next-hop=1.1.1.1 path=1\r\n\n{line}") fails BadLine {
+    number: 3,
+    reason,
+  }
+}
