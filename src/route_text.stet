@@ -1,7 +1,9 @@
-// Tables as text. A line has one or more blocks and then their attributes, and # begins a comment.
+// Tables and made-up sessions as text. A table's line has one or more blocks and then their
+// attributes, and a session's has a message. In both, # begins a comment.
 import ./attribute_text { Mistake }
 import ./blocks { Block }
-import ./routes { Announcement, Table }
+import ./routes { Announcement, Table, Update }
+import ./sessions { Message, Offer, Session }
 
 pub data BadLine { number: Int, reason: Text }
 
@@ -25,6 +27,38 @@ pub fn parse_table(text: Str) -> Table {
 // Prints a line for each block, in order of address.
 pub fn print_table<E>(table: Table, add: fn([u8]) fails E) {
   for block in table.keys().sorted() { add("{block} {attribute_text.print(table[block].value)}\n") }
+}
+
+// Gives the session each message of a made-up one.
+pub fn play(edit session: Session, text: Str) {
+  each_line(text, words => {
+    session.receive(parse_message(words[0], words[1..])) catch sessions.Problem(problem) {
+      fail Mistake { reason: problem.message }
+    }
+  })
+}
+
+fn parse_message(verb: Str, rest: [Str]) -> Message {
+  match verb {
+    "open" => :open(parse_offer(rest))
+    "announce" => :update(Update { announcement: parse_announcement(rest) })
+    "withdraw" => :update(Update { withdrawn: parse_blocks(rest) })
+    "notification" if rest.is_empty() => :notification
+    else => fail Mistake { reason: "expected open, announce, withdraw or a bare notification" }
+  }
+}
+
+fn parse_offer(words: [Str]) -> Offer {
+  var offer = Offer {}
+  for word in words {
+    match word {
+      "four-byte-as" => offer.four_byte_numbers = true
+      "extended-messages" => offer.extended_messages = true
+      else => fail Mistake { reason: "`{word}` isn't four-byte-as or extended-messages" }
+    }
+  }
+
+  offer
 }
 
 // Passes on the words of each line that has any.

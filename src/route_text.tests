@@ -32,3 +32,13 @@ test "a mistake in a table is refused with its line" {
     reason,
   }
 }
+
+test "a mistake in a made-up session is refused with its line" {
+  (line, reason) = each(
+    ("open add-path", "`add-path` isn't four-byte-as or extended-messages"),
+    ("withdraw", "expected a block, such as 203.0.113.0/24"),
+    ("9.0.0.0/8", "expected open, announce, withdraw or a bare notification"),
+  )
+  var session = Session()
+  expect play(edit session, "open\nopen\n{line}") fails BadLine { number: 3, reason }
+}

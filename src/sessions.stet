@@ -1,0 +1,100 @@
+// A session: the terms that its two OPENs settle, and the table that its UPDATEs build.
+import ./routes { Table, Update }
+
+// The capabilities in one side's OPEN that change how UPDATEs are written.
+pub data Offer {
+  four_byte_numbers: Bool = false,  // RFC 6793
+  extended_messages: Bool = false,  // RFC 8654
+  ipv4_routes: Bool = true,         // RFC 4760
+  sends_path_ids: Bool = false,     // RFC 7911
+  receives_path_ids: Bool = false,
+}
+
+// How wide a network's number is in a path or an aggregator.
+pub table Width | bytes: Int {
+  two           | 2
+  four          | 4
+}
+
+pub data Terms { width: Width, max_message_size: u16 }
+
+Terms is Shown {
+  fn text(self) -> Text {
+    "{@width.name}-byte network numbers, messages of up to {@max_message_size} bytes"
+  }
+}
+
+pub const standard_message_size: u16 = 4096
+pub const extended_message_size: u16 = 65535
+
+// `other` is a KEEPALIVE or a request for a route refresh, which change no route.
+pub type Message = open(Offer) | update(Update) | notification | other
+
+pub table Problem | message: Str {
+  not_opened      | "the session doesn't have an OPEN from each side"
+  early_update    | "an UPDATE comes before both sides' OPENs"
+  extra_open      | "a third OPEN comes with no NOTIFICATION before it"
+  closed          | "a NOTIFICATION ended the session, so the neighbor has dropped its routes"
+  no_ipv4         | "the two sides didn't both offer IPv4 unicast routes"
+  path_ids        | "the two sides agreed on ADD-PATH, which isn't supported"
+}
+
+pub fn negotiate(first: Offer, second: Offer) -> Terms {
+  claim if succeeds {
+    (result.width == :four) == (first.four_byte_numbers and second.four_byte_numbers)
+  }
+
+  claim if succeeds {
+    if first.extended_messages and second.extended_messages {
+      result.max_message_size == 65535
+    } else {
+      result.max_message_size == 4096
+    }
+  }
+
+  if not (first.ipv4_routes and second.ipv4_routes) { fail Problem.no_ipv4 }
+  if has_path_ids(first, second) or has_path_ids(second, first) { fail Problem.path_ids }
+  is_extended = first.extended_messages and second.extended_messages
+  Terms {
+    width: if first.four_byte_numbers and second.four_byte_numbers { :four } else { :two },
+    max_message_size: if is_extended { extended_message_size } else { standard_message_size },
+  }
+}
+
+fn has_path_ids(sender: Offer, receiver: Offer) -> Bool {
+  sender.sends_path_ids and receiver.receives_path_ids
+}
+
+pub type Stage = new | half_open(Offer) | established(Terms) | closed
+
+pub type Session { pub readonly stage: Stage, pub readonly table: Table }
+
+pub fn Session.new() -> Session { Session { stage: :new, table: Table() } }
+
+pub fn Session.receive(edit self, message: Message) {
+  match message {
+    :open(offer) => @stage = match @stage {
+      :new | :closed => :half_open(offer)
+      :half_open(first) => :established(negotiate(first, offer))
+      :established(_) => fail Problem.extra_open
+    }
+    :update(update) => {
+      if @stage is not :established(_) { fail Problem.early_update }
+      routes.apply(edit @table, update)
+    }
+    :notification => {
+      @stage = :closed
+      @table.clear()
+    }
+    :other => {}
+  }
+}
+
+// Fails unless the session is up.
+pub fn Session.terms(self) -> Terms {
+  match @stage {
+    :established(terms) => terms
+    :new | :half_open(_) => fail Problem.not_opened
+    :closed => fail Problem.closed
+  }
+}
