@@ -1,0 +1,15 @@
+// Helpers for tests that spell messages out by hand.
+import codec
+
+pub fn hex(text: Str) -> List<u8> { codec.from_hex(text.replace(" ", "")) else panic("bad hex") }
+
+pub fn message(code: u8, body: [u8]) -> List<u8> {
+  concat([List.filled(16, u8(0xff)), u16(19 + body.size).be_bytes(), [code], body])
+}
+
+pub fn open(capabilities: Str) -> List<u8> {
+  value = hex(capabilities)
+  message(1, concat([hex("04 fbf4 005a c0000201"), [u8(value.size + 2), 2, u8(value.size)], value]))
+}
+
+pub const four_byte_capability = "41 04 0000fbf4"
