@@ -1,7 +1,15 @@
 // Reads BGP messages (RFC 4271). Anything malformed is refused, since a guess would give a table
 // that the neighbor may not have.
+part decode_update
+
 import cursor
-import ./sessions { Message, Offer, Session }
+import ./attributes {
+  Aggregator, Attributes, Hop, Known, LargeCommunity, Members, NetworkSet, Opaque, Origin,
+  optional_flag, partial_flag, transitive_flag,
+}
+import ./blocks { Block, Length }
+import ./routes { Announcement, Update }
+import ./sessions { Message, Offer, Session, Width }
 
 pub const marker: [u8; 16] = [0xff; 16]
 pub const header_size = 19
@@ -22,6 +30,12 @@ table Damage       | message: Str {
   unknown_type     | "its type is unknown"
   bad_version      | "it isn't BGP version 4"
   enhanced_refresh | "enhanced route refresh isn't supported"
+  bad_block        | "a block is longer than 32 bits"
+  missing          | "it's missing"
+  repeated         | "it's given twice"
+  bad_flags        | "its flags are wrong for its type"
+  bad_value        | "its value is malformed"
+  multiprotocol    | "multiprotocol routes aren't supported"
 }
 
 // Messages are numbered from 1, and bytes from 0.
@@ -40,6 +54,7 @@ pub fn play(edit session: Session, stream: [u8]) {
     session.receive(read_message(edit input, session.stage)) catch e {
       reason: Text = match e {
         Damage(damage) => damage.message
+        BadAttribute(bad) => "attribute {bad.code}: {bad.damage.message}"
         cursor.Error(_) => Damage.bad_length.message
         sessions.Problem(problem) => problem.message
       }
@@ -67,7 +82,10 @@ fn read_message(edit input: cursor.Cursor, stage: sessions.Stage) -> Message {
   kind = MessageType.all.first_where(kind => kind.code == code) else fail Damage.unknown_type
   message: Message = match kind {
     :open => :open(read_open(edit body))
-    :update => fail Damage.unknown_type
+    :update => {
+      :established(terms) = stage else fail sessions.Problem.early_update
+      :update(read_update(edit body, terms.width))
+    }
     :notification => {
       _error_code = body.be16()
       _details = body.bytes(body.remaining())

@@ -1,4 +1,5 @@
-import ./samples { hex, message, open }
+import ./route_text
+import ./samples { hex, message, open, update }
 
 fn played(stream: [u8]) -> Session {
   var session = Session()
@@ -60,4 +61,70 @@ test "a message over 4096 bytes needs both sides to have offered extended messag
   long = message(3, List.filled(65535 - 19, u8(0)))
   expect refusal(open("0600") + open("0600") + long) == ""
   expect refusal(open("0600") + open("") + long) == Damage.too_long.message
+}
+
+// ## UPDATE
+
+fn two_byte_start() -> List<u8> { open(samples.four_byte_capability) + open("") }
+
+fn four_byte_start() -> List<u8> {
+  open(samples.four_byte_capability) + open(samples.four_byte_capability)
+}
+
+const origin_and_next_hop = "40010100 400304c0000201"
+
+test "every attribute is read, in any order and with either size of length" {
+  all = "e0c801aa d0080008 00020001 00010002 40010102 400304c0000201 800404 00000005"
+    + " 400504 00000064 400600 c00708 fa56ea00 c0000209 e01008 0002fbf400000001"
+    + " c0200c fa56ea00 00000001 00000002 9f090001bb"
+    + " 400222 0301 0000fde9 0401 0000fdea 0201 0000fbf4 0201 fa56ea00 0102 00000002 00000001"
+  expect played(four_byte_start() + update("", all, "00 17cb0071 20c0000201")).table
+    == route_text.parse_table(
+      "0.0.0.0/0 203.0.112.0/23 192.0.2.1/32 next-hop=192.0.2.1 origin=incomplete"
+        + ` path=(65001),[65002],64500,4200000000,{1,2} med=5 local-pref=100 atomic-aggregate`
+        + " aggregator=4200000000:192.0.2.9 communities=1:2,2:1 large-communities=4200000000:1:2"
+        + " extended-communities=0002fbf400000001 others=9:80:bb,200:e0:aa"
+    )
+}
+
+test "the same bytes are another path when the numbers have another width" {
+  announcement = update("", "{origin_and_next_hop} 40020a 0202 0001 0002 0201 0003", "080a")
+  expect played(two_byte_start() + announcement).table
+    == route_text.parse_table("10.0.0.0/8 next-hop=192.0.2.1 path=1,2,3")
+  expect played(four_byte_start() + announcement).table
+    == route_text.parse_table("10.0.0.0/8 next-hop=192.0.2.1 path=65538,33619971")
+}
+
+test "a withdrawal removes a route, and an end-of-table marker changes nothing" {
+  stream = two_byte_start()
+    + update("", "{origin_and_next_hop} 400200", "080a 080b")
+    + update("080a 080c", "", "")
+    + update("", "", "")
+  expect played(stream).table == route_text.parse_table("11.0.0.0/8 next-hop=192.0.2.1 path=")
+}
+
+test "a damaged attribute is refused with its code" {
+  (attribute, code, damage) = each(
+    ("", 2, Damage.missing),
+    ("400200 400200", 2, Damage.repeated),
+    ("800200", 2, Damage.bad_flags),
+    ("406300", 99, Damage.bad_flags),
+    ("400202 0200", 2, Damage.bad_value),
+    ("400204 0501 0001", 2, Damage.bad_value),
+    ("400204 0202 0001", 2, Damage.bad_length),
+    ("800405 0000000000", 4, Damage.bad_length),
+    ("c00708 00000001 c0000201", 7, Damage.bad_length),
+    ("c00800", 8, Damage.bad_length),
+    ("800f03 000201", 15, Damage.multiprotocol),
+  )
+  expect refusal(two_byte_start() + update("", "{origin_and_next_hop} {attribute}", "080a"))
+    == "attribute {code}: {damage.message}"
+}
+
+test "a damaged or early UPDATE is refused" {
+  expect refusal(two_byte_start() + update("21 0a00000000", "", "")) == Damage.bad_block.message
+  expect refusal(two_byte_start() + update("18 0a00", "", "")) == Damage.bad_length.message
+  expect refusal(two_byte_start() + update("", "40010103", ""))
+    == "attribute 1: {Damage.bad_value.message}"
+  expect refusal(open("") + update("", "", "")) == sessions.Problem.early_update.message
 }

@@ -2,6 +2,7 @@
 import cli
 import io
 import system
+import ./decode
 import ./route_text
 import ./sessions { Session, Terms }
 
@@ -19,14 +20,27 @@ Options is cli.Cli { command as "COMMAND" }
 // A file was read, but what it says can't be used.
 data Refusal { reason: Text }
 
+Refusal is Shown {
+  fn text(self) -> Text { @reason }
+}
+
 fn read_file(file: cli.FileOrDash) -> List<u8> { io.reader_or_stdin(file.path()).read_all() }
+
+// A saved session begins with a byte that's never part of UTF-8 text.
+fn play(edit session: Session, contents: [u8]) {
+  if contents.first() == decode.marker[0] {
+    decode.play(edit session, contents)
+  } else {
+    text = contents.utf8() else fail Refusal { reason: "it's neither BGP messages nor text" }
+    route_text.play(edit session, text)
+  }
+}
 
 fn read_session(files: SessionFiles) -> (Session, Terms) {
   var session = Session()
   for file in files {
     contents = read_file(file)
-    text = contents.utf8() else fail Refusal { reason: "{file.text()}: it isn't text" }
-    route_text.play(edit session, text) catch e { fail Refusal { reason: "{file.text()}: {e}" } }
+    play(edit session, contents) catch e { fail Refusal { reason: "{file.text()}: {e}" } }
   }
 
   terms = session.terms() catch problem { fail Refusal { reason: problem.message } }

@@ -13,3 +13,9 @@ pub fn open(capabilities: Str) -> List<u8> {
 }
 
 pub const four_byte_capability = "41 04 0000fbf4"
+
+pub fn update(withdrawn: Str, attributes: Str, announced: Str) -> List<u8> {
+  message(2, counted(hex(withdrawn)) + counted(hex(attributes)) + hex(announced))
+}
+
+fn counted(bytes: [u8]) -> List<u8> { concat([u16(bytes.size).be_bytes(), bytes]) }
