@@ -26,6 +26,13 @@ pub type Hop =
   | confederation_network(u32)
   | confederation_set(NetworkSet)
 
+pub fn Hop.networks(self) -> List<u32> {
+  match self {
+    :network(number) | :confederation_network(number) => [number]
+    :set(set) | :confederation_set(set) => set.items
+  }
+}
+
 // A set has to fit in one segment, since two segments would be two hops.
 pub const max_segment_size = 255
 pub type NetworkSet = Members<u32> where 1 <= it.items.size <= max_segment_size

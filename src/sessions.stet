@@ -16,7 +16,10 @@ pub table Width | bytes: Int {
   four          | 4
 }
 
-pub data Terms { width: Width, max_message_size: u16 }
+// There's always room to withdraw one block.
+pub type MessageSize = Int where 28 <= it <= 65535
+
+pub data Terms { width: Width, max_message_size: MessageSize }
 
 Terms is Shown {
   fn text(self) -> Text {
@@ -24,8 +27,8 @@ Terms is Shown {
   }
 }
 
-pub const standard_message_size: u16 = 4096
-pub const extended_message_size: u16 = 65535
+pub const standard_message_size = 4096
+pub const extended_message_size = 65535
 
 // `other` is a KEEPALIVE or a request for a route refresh, which change no route.
 pub type Message = open(Offer) | update(Update) | notification | other

@@ -1,0 +1,80 @@
+// Writes UPDATE messages. A Draft is one that's being filled, and it can't outgrow the size limit.
+import ./blocks { Block }
+import ./decode
+import ./encode_attributes
+import ./routes { Announcement, Shared, Update }
+import ./sessions { Terms }
+
+// The header, and the lengths of the withdrawals and of the attributes.
+const fixed_size = decode.header_size + 2 + 2
+
+pub type Draft {
+  pub readonly terms: Terms,
+  pub readonly withdrawn: List<Block> = [],
+  pub readonly attributes: Shared? = none,
+  pub readonly announced: List<Block> = [],
+  attribute_bytes: List<u8> = [],
+  pub readonly room: Size,
+}
+  claim fixed_size + size_of(@withdrawn) + @attribute_bytes.size + size_of(@announced) + @room
+    == @terms.max_message_size
+
+pub fn size_of(blocks: [Block]) -> Int { blocks.sum(block => block.wire_size()) }
+
+// Returns a draft that can only withdraw.
+pub fn Draft.new(terms: Terms) -> Draft {
+  Draft { terms, room: terms.max_message_size - fixed_size }
+}
+
+// Returns none if the attributes alone are over the limit.
+pub fn Draft.announcing(attributes: Shared, terms: Terms) -> Draft? {
+  attribute_bytes = try encode_attributes.bytes(attributes.value, terms.width)
+  room = try Size.of(terms.max_message_size - fixed_size - attribute_bytes.size)
+  Draft { terms, attributes, attribute_bytes, room }
+}
+
+pub fn Draft.announce(edit self, blocks: [Block]) {
+  require @attributes is not none, size_of(blocks) <= @room
+
+  @room -= size_of(blocks)
+  @announced.extend(blocks)
+}
+
+pub fn Draft.withdraw(edit self, blocks: [Block]) {
+  require size_of(blocks) <= @room
+
+  @room -= size_of(blocks)
+  @withdrawn.extend(blocks)
+}
+
+// Returns what the message says.
+pub fn Draft.update(self) -> Update {
+  announcement = @attributes.map(attributes => Announcement { attributes, blocks: @announced })
+  Update { withdrawn: @withdrawn, announcement }
+}
+
+pub fn Draft.size(self) -> Int { @terms.max_message_size - @room }
+
+pub fn Draft.bytes(self) -> List<u8> {
+  claim result.size == @size() and result.size <= @terms.max_message_size
+
+  var out = List<u8>()
+  out.extend(decode.marker)
+  out.put_be16(u16(@size()))
+  out.push(decode.MessageType.update.code)
+  out.put_be16(u16(size_of(@withdrawn)))
+  put_blocks(edit out, @withdrawn)
+  out.put_be16(u16(@attribute_bytes.size))
+  out.extend(@attribute_bytes)
+  put_blocks(edit out, @announced)
+  out
+}
+
+fn put_blocks(edit out: List<u8>, blocks: [Block]) {
+  claim out.size == old out.size + size_of(blocks)
+
+  for block in blocks {
+    out.push(block.length)
+    out.extend(block.address.be_bytes()[..block.wire_size() - 1])
+  }
+}
