@@ -3,6 +3,7 @@
 part decode_update
 
 import cursor
+import ./as4
 import ./attributes {
   Aggregator, Attributes, Hop, Known, LargeCommunity, Members, NetworkSet, Opaque, Origin,
   optional_flag, partial_flag, transitive_flag,

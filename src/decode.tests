@@ -128,3 +128,31 @@ test "a damaged or early UPDATE is refused" {
     == "attribute 1: {Damage.bad_value.message}"
   expect refusal(open("") + update("", "", "")) == sessions.Problem.early_update.message
 }
+
+test "a two-byte session's real numbers are put back as RFC 6793 says" {
+  as4_path = "c01106 0201 00010000"
+  as4_aggregator = "c01208 00010000 01010101"
+  (sent, route) = each(
+    ("400206 0202 0007 5ba0 {as4_path}", "path=7,65536"),
+    ("400208 0301 0009 0201 5ba0 {as4_path}", "path=(9),65536"),
+    ("40020a 0102 0001 0002 0201 5ba0 {as4_path}", `path={1,2},65536`),
+    ("400204 0201 5ba0 c0110c 0301 00000009 0201 00010000", "path=65536"),
+    ("400200 {as4_path}", "path="),
+    (
+      "400204 0201 5ba0 c00706 5ba0 01010101 {as4_path} {as4_aggregator}",
+      "path=65536 aggregator=65536:1.1.1.1",
+    ),
+    (
+      "400204 0201 5ba0 c00706 0007 02020202 {as4_path} {as4_aggregator}",
+      "path=23456 aggregator=7:2.2.2.2",
+    ),
+  )
+  expect played(two_byte_start() + update("", "{origin_and_next_hop} {sent}", "080a")).table
+    == route_text.parse_table("10.0.0.0/8 next-hop=192.0.2.1 {route}")
+}
+
+test "a four-byte session ignores AS4_PATH" {
+  sent = "{origin_and_next_hop} 400206 0201 00005ba0 c01106 0201 00010000"
+  expect played(four_byte_start() + update("", sent, "080a")).table
+    == route_text.parse_table("10.0.0.0/8 next-hop=192.0.2.1 path=23456")
+}

@@ -39,7 +39,12 @@ fn read_blocks(bytes: [u8]) -> List<Block> {
 }
 
 // The attributes that have been read so far.
-data Found { route: Attributes, codes: List<u8> = [], others: List<Opaque> = [] }
+data Found {
+  route: Attributes,
+  codes: List<u8> = [],
+  others: List<Opaque> = [],
+  extras: as4.Extras = as4.Extras {},
+}
 
 fn read_attributes(bytes: [u8], width: Width) -> Found {
   var input = cursor.new(bytes), found = Found { route: Attributes { path: [], next_hop: 0 } }
@@ -52,6 +57,7 @@ fn read_attributes(bytes: [u8], width: Width) -> Found {
   }
 
   found.route.others = Members.of(found.others)
+  as4.restore(edit found.route, found.extras)
   found
 }
 
@@ -83,7 +89,10 @@ fn Found.add_known(edit self, known: Known, edit input: cursor.Cursor, width: Wi
     :extended_communities =>
       route.extended_communities = read_members(edit input, (edit each) => each.be64())
     :large_communities => route.large_communities = read_members(edit input, read_large)
-    :as4_path | :as4_aggregator => _ = input.bytes(input.remaining())
+    // A four-byte session has no use for these, and its routers discard them.
+    :as4_path | :as4_aggregator if width == :four => _ = input.bytes(input.remaining())
+    :as4_path => @extras.path = read_path(edit input, :four)
+    :as4_aggregator => @extras.aggregator = read_aggregator(edit input, :four)
     :mp_reach_nlri | :mp_unreach_nlri => fail Damage.multiprotocol
   }
 }

@@ -1,3 +1,4 @@
+import ./as4
 import ./attribute_text
 import ./attributes { Attributes, Hop, Members, Opaque }
 import ./samples { hex, update }
@@ -42,12 +43,23 @@ test "a message's bytes, worked by hand" {
   )
 }
 
-test "any attributes read back from a four-byte session" (attributes: Attributes) {
+test "a two-byte session gets stand-ins, with the real numbers beside them" {
+  attributes = route("next-hop=192.0.2.1 path=(1),65535,65536 aggregator=65536:192.0.2.9")
+  expect announcing(attributes, :two).bytes() == update(
+    "",
+    "40010100 40020a 0301 0001 0202 ffff 5ba0 400304c0000201 c00706 5ba0 c0000209"
+      + " c0110a 0202 0000ffff 00010000 c01208 00010000 c0000209",
+    "080a",
+  )
+}
+
+test "any attributes read back, on a session of either width" (attributes: Attributes) {
   // Those that couldn't have been read from a session or a plan are left out.
   var others = attributes.others.items.filter_map(a => Opaque.checked(a.code, a.flags, a.value))
   others.dedup_by(other => other.code)
   shared = Frozen.of(Attributes { ..attributes, others: Members.of(others) })
   expect received(shared, :four) == shared
+  expect (received(shared, :two) == shared) == as4.can_carry(shared.path)
   expect route(attribute_text.print(shared.value)) == shared
 }
 

@@ -1,10 +1,8 @@
 // Writes a route's attributes, in order of their codes and with the shortest lengths.
+import ./as4
 import ./attributes { Aggregator, Attributes, Hop, Known, Opaque, max_segment_size }
 import ./decode { SegmentType }
 import ./sessions { Width }
-
-// AS_TRANS, which stands in for a number that needs four bytes (RFC 6793).
-const stand_in: u16 = 23456
 
 // Returns none if one attribute is too long for any message.
 pub fn bytes(route: Attributes, width: Width) -> List<u8>? {
@@ -25,15 +23,20 @@ pub fn bytes(route: Attributes, width: Width) -> List<u8>? {
 }
 
 fn listed(route: Attributes, width: Width) -> List<Opaque> {
+  extras = if width == :two { as4.extras(route) } else { as4.Extras {} }
   known = Known.all.filter_map(known => {
-    Opaque { code: known.code, flags: known.flags, value: try value_of(route, known, width) }
+    Opaque {
+      code: known.code,
+      flags: known.flags,
+      value: try value_of(known, route, extras, width),
+    }
   })
 
   known + route.others.items
 }
 
 // Returns none if the attribute isn't sent.
-fn value_of(route: Attributes, known: Known, width: Width) -> List<u8>? {
+fn value_of(known: Known, route: Attributes, extras: as4.Extras, width: Width) -> List<u8>? {
   match known {
     :origin => [u8(Int(route.origin))]
     :as_path => path_bytes(route.path, width)
@@ -50,7 +53,9 @@ fn value_of(route: Attributes, known: Known, width: Width) -> List<u8>? {
       c.first,
       c.second,
     ])))
-    :as4_path | :as4_aggregator | :mp_reach_nlri | :mp_unreach_nlri => none
+    :as4_path => path_bytes(try extras.path, :four)
+    :as4_aggregator => aggregator_bytes(try extras.aggregator, :four)
+    :mp_reach_nlri | :mp_unreach_nlri => none
   }
 }
 
@@ -68,7 +73,7 @@ fn put_network(edit out: List<u8>, number: u32, width: Width) {
   claim out.size == old out.size + width.bytes
 
   match width {
-    :two => out.put_be16(u16.of(number) else stand_in)
+    :two => out.put_be16(u16.of(number) else as4.stand_in)
     :four => out.put_be32(number)
   }
 }

@@ -1,0 +1,61 @@
+// Four-byte network numbers on a two-byte session (RFC 6793). A stand-in takes each one's place,
+// and the real ones go in two attributes of their own, AS4_PATH and AS4_AGGREGATOR.
+import ./attributes { Aggregator, Attributes, Hop }
+
+// AS_TRANS.
+pub const stand_in: u16 = 23456
+
+pub data Extras { path: List<Hop>? = none, aggregator: Aggregator? = none }
+
+fn is_wide(number: u32) -> Bool { number > 0xffff }
+
+fn has_wide(hop: Hop) -> Bool { hop.networks().any(is_wide) }
+
+fn is_internal(hop: Hop) -> Bool { hop is :confederation_network(_) | :confederation_set(_) }
+
+// Returns what has to be sent beside the route's own attributes.
+pub fn extras(route: Attributes) -> Extras {
+  Extras {
+    path: if route.path.any(has_wide) {
+      route.path.filter(hop => not is_internal(hop))
+    } else {
+      none
+    },
+    aggregator: if route.aggregator is some(by) and is_wide(by.network) { by } else { none },
+  }
+}
+
+// Returns true if a neighbor can put the path together again. AS4_PATH can't hold a confederation's
+// hops, so they survive only at the front, and only with two-byte numbers.
+pub fn can_carry(path: [Hop]) -> Bool {
+  front = path.find_where(hop => not is_internal(hop)) else path.size
+  not path.any(has_wide) or not (path[..front].any(has_wide) or path[front..].any(is_internal))
+}
+
+// Puts the real numbers back, as section 4.2.3 says.
+pub fn restore(edit route: Attributes, received: Extras) {
+  if route.aggregator is some(sent) and received.aggregator is some(real) {
+    // A two-byte router has aggregated the route since the extras were written.
+    if sent.network != stand_in { return }
+    route.aggregator = real
+  }
+
+  if received.path is some(tail) { route.path = merged(route.path, tail) }
+}
+
+// Two-byte routers add hops to AS_PATH alone, so AS4_PATH replaces only its end.
+fn merged(path: [Hop], as4_path: [Hop]) -> List<Hop> {
+  tail = as4_path.filter(hop => not is_internal(hop))
+  var missing = path.count(hop => not is_internal(hop)) - tail.size, front = List<Hop>()
+  if missing < 0 { return path }
+  for hop in path {
+    if not is_internal(hop) {
+      if missing == 0 { break }
+      missing -= 1
+    }
+
+    front.push(hop)
+  }
+
+  front + tail
+}
