@@ -13,6 +13,10 @@ fn has_wide(hop: Hop) -> Bool { hop.networks().any(is_wide) }
 
 fn is_internal(hop: Hop) -> Bool { hop is :confederation_network(_) | :confederation_set(_) }
 
+pub fn is_needed(route: Attributes) -> Bool {
+  route.path.any(has_wide) or (route.aggregator is some(by) and is_wide(by.network))
+}
+
 // Returns what has to be sent beside the route's own attributes.
 pub fn extras(route: Attributes) -> Extras {
   Extras {

@@ -1,0 +1,120 @@
+import ./attributes { Attributes }
+import ./route_text { parse_table }
+
+const standard = Terms { width: :four, max_message_size: 4096 }
+const two_byte = Terms { width: :two, max_message_size: 4096 }
+
+// These differ in one attribute each.
+table Route   | text: Str {
+  plain       | "next-hop=1.1.1.1 path=1"
+  other_hop   | "next-hop=1.1.1.2 path=1"
+  with_med    | "next-hop=1.1.1.1 path=1 med=0"
+  with_opaque | "next-hop=1.1.1.1 path=1 others=99:c0:"
+}
+
+// There are few enough of these that two tables often have the same block.
+data Entry { network: Few, size: Few, route: Route }
+type Few = Int where 0 <= it <= 4
+
+fn table_of(entries: [Entry]) -> Table {
+  var table = Table()
+  for entry in entries {
+    block = Block.containing(u32(entry.network) << 24, blocks.Length(entry.size * 8))
+    table[block] = parse_table("{block} {entry.route.text}")[block]
+  }
+
+  table
+}
+
+// Limits at which a message holds from one block to a few.
+type TinyLimit = Int where 55 <= it <= 70
+
+test "the messages reach the plan, mention only what changed, and waste no room" (
+  before: List<Entry>,
+  after: List<Entry>,
+  limit: TinyLimit,
+) {
+  (current, planned) = (table_of(before), table_of(after))
+  drafts = messages(current, planned, Terms { ..standard, max_message_size: limit }, false)
+  var held = copy current, mentioned = Set<Block>()
+  for at, draft in drafts {
+    expect draft.bytes().size <= limit
+    expect draft.announced.size + draft.withdrawn.size > 0
+    for block in draft.announced + draft.withdrawn {
+      expect not mentioned.has(block) and current.get(block) != planned.get(block)
+      mentioned.add(block)
+    }
+
+    routes.apply(edit held, draft.update())
+    for earlier in drafts[..at] {
+      if earlier.attributes == draft.attributes or draft.attributes is none {
+        blocks = if draft.attributes is none { draft.withdrawn } else { draft.announced }
+        expect blocks.all(block => earlier.bytes().size + block.wire_size() > limit)
+      }
+    }
+  }
+
+  expect held == planned
+}
+
+test "equal tables need no messages" (entries: List<Entry>) {
+  expect messages(table_of(entries), table_of(entries.reversed() + entries), standard, false)
+    .is_empty()
+}
+
+fn slash_24s(count: Size) -> Table {
+  attributes = Frozen.of(Attributes { path: [:network(1), :network(2)], next_hop: 1 })
+  Map.of_pairs(List.filled_by(count, i => (Block.containing(u32(i) << 8, 24), attributes)))
+}
+
+test "a message is filled to its last byte, and one more block starts another" {
+  // With 23 bytes of framing and 24 of attributes, 1012 blocks of 4 bytes leave 1 for the default.
+  var planned = slash_24s(1012)
+  planned[Block.containing(0, 0)] = copy planned.value_at(0)
+  expect messages(Table(), planned, standard, false).map(d => d.bytes().size) == [4096]
+  expect messages(Table(), slash_24s(1013), standard, false).map(d => d.bytes().size) == [4095, 51]
+  expect messages(slash_24s(1019), Table(), standard, false).map(d => d.bytes().size) == [4095, 27]
+}
+
+test "a few withdrawals ride in the last announcement" {
+  current = parse_table("10.0.0.0/8 next-hop=1.1.1.1 path=1")
+  planned = parse_table("10.0.0.0/9 next-hop=1.1.1.1 path=1\n10.128.0.0/9 next-hop=2.2.2.2 path=1")
+  expect messages(current, planned, standard, false).map(d => d.withdrawn.size) == [0, 1]
+}
+
+test "a route is refused just when it can't fit in a message" {
+  // These attributes take 4070 bytes, which leaves 3.
+  longer = Block.containing(11 << 24, 17)
+  attributes = "next-hop=1.1.1.1 path= others=99:c0:{"00".repeat(4052)}"
+  expect messages(Table(), parse_table("10.0.0.0/16 {attributes}"), standard, false)[0].size()
+    == 4096
+  expect messages(
+    Table(),
+    parse_table("10.0.0.0/16 11.0.0.0/17 {attributes}"),
+    standard,
+    false,
+  ) fails Unsendable { block: longer, obstacle: :too_large }
+  expect messages(
+    Table(),
+    parse_table("0.0.0.0/0 {attributes} med=1"),
+    standard,
+    false,
+  ) fails Unsendable { obstacle: :too_large, .. }
+}
+
+test "a two-byte session is told a four-byte number only on request" {
+  words = each("path=65536", `path={1,65536}`, "path=1 aggregator=65536:1.1.1.1")
+  planned = parse_table("10.0.0.0/8 next-hop=1.1.1.1 {words}")
+  expect messages(Table(), planned, two_byte, false) fails Unsendable { obstacle: :wide_number, .. }
+  expect messages(Table(), planned, two_byte, true).size == 1
+  expect messages(Table(), planned, standard, false).size == 1
+  expect messages(planned, planned, two_byte, false).is_empty()
+}
+
+test "a confederation's hops that AS4_PATH would lose are refused" {
+  planned = parse_table("10.0.0.0/8 next-hop=1.1.1.1 path={each("(65536)", "65536,(1)")}")
+  expect messages(Table(), planned, two_byte, true) fails Unsendable {
+    obstacle: :confederation,
+    ..,
+  }
+}
