@@ -3,19 +3,30 @@ import cli
 import io
 import system
 import ./decode
+import ./encode { Draft }
+import ./repack
 import ./route_text
+import ./routes { Table }
 import ./sessions { Session, Terms }
 
 // Shows what a BGP neighbor has been told, and what it must be told to reach a planned table.
 data Options { command: Command }
 
 type Command =
-  | table(sessions: SessionFiles)  // print the routes that a session leaves the neighbor with
+  | table(sessions: SessionFiles)       // print the routes that a session leaves the neighbor with
+  | diff(sessions: SessionFiles, Diff)  // list or save the messages that take it to a planned table
+
+data Diff {
+  plan: cli.FileOrDash,  // the planned table
+  out: cli.FileOrDash?,  // write the messages here as BGP bytes, and don't list them
+  as4_path: Bool,        // on a two-byte session, send four-byte numbers in AS4_PATH
+}
 
 // The files of one session, in order.
 type SessionFiles = List<cli.FileOrDash> where it.size > 0
 
 Options is cli.Cli { command as "COMMAND" }
+Diff is cli.Cli { out as "-o --out" }
 
 // A file was read, but what it says can't be used.
 data Refusal { reason: Text }
@@ -24,7 +35,7 @@ Refusal is Shown {
   fn text(self) -> Text { @reason }
 }
 
-fn read_file(file: cli.FileOrDash) -> List<u8> { io.reader_or_stdin(file.path()).read_all() }
+fn read_input(file: cli.FileOrDash) -> List<u8> { io.reader_or_stdin(file.path()).read_all() }
 
 // A saved session begins with a byte that's never part of UTF-8 text.
 fn play(edit session: Session, contents: [u8]) {
@@ -39,7 +50,7 @@ fn play(edit session: Session, contents: [u8]) {
 fn read_session(files: SessionFiles) -> (Session, Terms) {
   var session = Session()
   for file in files {
-    contents = read_file(file)
+    contents = read_input(file)
     play(edit session, contents) catch e { fail Refusal { reason: "{file.text()}: {e}" } }
   }
 
@@ -55,13 +66,67 @@ fn print_table(files: SessionFiles) {
   })
 }
 
+fn read_plan(file: cli.FileOrDash) -> Table {
+  contents = read_input(file)
+  text = contents.utf8() else fail Refusal { reason: "{file.text()}: it isn't text" }
+  route_text.parse_table(text) catch e { fail Refusal { reason: "{file.text()}: {e}" } }
+}
+
+fn check_files(inputs: [cli.FileOrDash], out: Path?) {
+  // A second read of standard input would find it empty, and an empty plan withdraws everything.
+  if inputs.count(input => input.path() is none) > 1 {
+    fail cli.invalid("repack", "only one input can be -")
+  }
+
+  for input in inputs {
+    if out is some(written) and input.path() is some(read) and io.is_same_file(written, read) {
+      fail cli.invalid("repack", "--out is one of the inputs")
+    }
+  }
+}
+
+fn diff(files: SessionFiles, options: Diff) {
+  check_files(files + [options.plan], options.out?.path())
+  (session, terms) = read_session(files)
+  planned = read_plan(options.plan)
+  drafts = repack.messages(session.table, planned, terms, options.as4_path) catch e {
+    fail Refusal { reason: "{e}" }
+  }
+
+  stream = repack.checked_bytes(drafts, session, planned)
+  if options.out is some(out) {
+    io.save_or_print(out.path(), add => add(stream))
+  } else {
+    list(drafts)
+  }
+
+  io.print_error("{summary(drafts, planned)}; {terms}")
+}
+
+fn list(drafts: [Draft]) {
+  io.with_stdout(
+    add => for at, draft in drafts {
+      add("# message {at + 1}, {draft.size()} bytes\n{route_text.update_text(draft.update())}")
+    }
+  )
+}
+
+fn summary(drafts: [Draft], planned: Table) -> Text {
+  announced = drafts.sum(draft => draft.announced.size)
+  withdrawn = drafts.sum(draft => draft.withdrawn.size)
+  "{announced} announced, {withdrawn} withdrawn, {planned.size - announced} unchanged"
+    + ": {drafts.size.with_noun("message", "messages")}, {drafts.sum(draft => draft.size())} bytes"
+}
+
 fn main() -> u8 {
   options = cli.read<Options>("repack") catch e { return cli.report(e) }
   match options.command {
     :table(files) => print_table(files)
+    :diff(files, diff_options) => diff(files, diff_options)
   } catch failure {
     return match failure {
       Refusal(refusal) => io.report(1, "repack: {system.unquoted_line(refusal.reason)}")
+      cli.Error(error) => cli.report(error)
       io.Error(error) => io.report(2, "repack: {error}")
     }
   }

@@ -1,5 +1,5 @@
 // These tests run the real main on a simulated machine.
-import server/scenarios { CommandResult, run_command, write_file }
+import server/scenarios { CommandResult, read_file, read_file_bytes, run_command, write_file }
 import ./samples { open, update }
 
 const session_text = """
@@ -9,8 +9,18 @@ const session_text = """
   withdraw 10.4.0.0/16
   """
 
+const plan_text = """
+  10.1.0.0/16 10.5.0.0/16 10.6.0.0/24 next-hop=192.0.2.1 path=64500
+  10.2.0.0/16 next-hop=192.0.2.1 path=64500,4200000000
+  """
+
 fn with_tool(scene: fn()) {
-  scenarios.run(main, autostart: false, files: [("session", session_text)], scene)
+  scenarios.run(
+    main,
+    autostart: false,
+    files: [("session", session_text), ("plan", plan_text)],
+    scene,
+  )
 }
 
 fn refused(reason: Str) -> CommandResult {
@@ -56,5 +66,65 @@ test "table reads a saved session, and says where one is damaged" with scenarios
       == refused("cut: message 3, at byte 62: the input ends inside the message")
     write_file("pcap", samples.hex("d4c3b2a1"))
     expect run_command("table pcap") == refused("pcap: it's neither BGP messages nor text")
+  })
+}
+
+const summary_line = "3 announced, 1 withdrawn, 1 unchanged: 2 messages, 103 bytes;"
+  + " four-byte network numbers, messages of up to 4096 bytes\n"
+
+test "diff lists the messages, and the list can be replayed" with scenarios {
+  listing = """
+    # message 1, 50 bytes
+    announce 10.2.0.0/16 next-hop=192.0.2.1 path=64500,4200000000 origin=igp
+    # message 2, 53 bytes
+    withdraw 10.3.0.0/16
+    announce 10.5.0.0/16 10.6.0.0/24 next-hop=192.0.2.1 path=64500 origin=igp
+
+    """
+  with_tool(() => {
+    expect run_command("diff session --plan plan")
+      == CommandResult { stdout: listing, stderr: summary_line }
+    expect run_command("diff session - --plan plan", input: listing).stdout == ""
+  })
+}
+
+test "diff saves the messages as bytes, which can be replayed" with scenarios {
+  expected = update("", "40010100 40020a 0202 0000fbf4 fa56ea00 400304c0000201", "100a02")
+    + update("100a03", "40010100 400206 0201 0000fbf4 400304c0000201", "100a05 180a0600")
+  with_tool(() => {
+    expect run_command("diff session --plan plan -o out") == CommandResult { stderr: summary_line }
+    expect read_file_bytes("out") == expected
+    expect run_command("diff session out --plan plan -o rest").exit_code == 0
+    expect read_file("rest") == "" and run_command("table session out rest").exit_code == 0
+  })
+}
+
+test "a refusal leaves the output as it was" with scenarios {
+  with_tool(() => {
+    write_file("out", "old")
+    expect run_command("diff session --plan - -o out", input: "10.0.0.0/8 path=1")
+      == refused("-: line 1: `next-hop` is missing")
+    expect run_command("diff - --plan plan -o out", input: open("") + [0xff])
+      == refused("-: message 2, at byte 31: the input ends inside the message")
+    expect run_command("diff - --plan plan -o out", input: "open four-byte-as\nopen")
+      == refused("can't announce 10.2.0.0/16: {repack.Obstacle.wide_number.message}")
+    expect read_file("out") == "old"
+    expect run_command("diff - --plan plan --as4-path", input: "open\nopen").exit_code == 0
+  })
+}
+
+test "an input is never overwritten or read twice" with scenarios {
+  with_tool(() => {
+    expect run_command("diff session --plan plan -o ./plan").exit_code == 2
+    expect run_command("diff session --plan plan -o session").exit_code == 2
+    expect run_command("diff - --plan -", input: session_text).exit_code == 2
+    expect read_file("plan") == plan_text and read_file("session") == session_text
+  })
+}
+
+test "whatever fails, the output is the old file or the whole new one" with scenarios {
+  with_tool(() => {
+    write_file("out", "old")
+    scenarios.check_all_or_nothing("diff session --plan plan -o out")
   })
 }

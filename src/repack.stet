@@ -1,10 +1,11 @@
 // Works out the messages that move a neighbor from one table to another.
 import ./as4
 import ./blocks { Block }
+import ./decode
 import ./encode { Draft }
 import ./pools { Pool }
 import ./routes { Shared, Table }
-import ./sessions { Terms }
+import ./sessions { Session, Terms }
 
 pub table Obstacle | message: Str {
   too_large        | "its attributes leave no room for it in a message"
@@ -76,4 +77,13 @@ fn add_withdrawals(edit drafts: List<Draft>, withdrawn: [Block], terms: Terms) {
     draft.withdraw(pool.take_fitting(draft.room))
     drafts.push(draft)
   }
+}
+
+// Returns the messages' bytes. The encoder isn't proved, so this first replays them to the session,
+// and panics unless they bring it to the planned table.
+pub fn checked_bytes(drafts: [Draft], take session: Session, planned: Table) -> List<u8> {
+  stream = drafts.flat_map(draft => draft.bytes())
+  decode.play(edit session, stream) catch e { panic("the output can't be read back: {e}") }
+  if session.table != planned { panic("the output doesn't lead to the planned table") }
+  stream
 }

@@ -29,6 +29,20 @@ pub fn print_table<E>(table: Table, add: fn([u8]) fails E) {
   for block in table.keys().sorted() { add("{block} {attribute_text.print(table[block].value)}\n") }
 }
 
+// Returns the lines that would have an update's effect in a made-up session.
+pub fn update_text(update: Update) -> Text {
+  var text = ""
+  if not update.withdrawn.is_empty() { text.add("withdraw {blocks_text(update.withdrawn)}\n") }
+  if update.announcement is some(announcement) {
+    attributes = attribute_text.print(announcement.attributes.value)
+    text.add("announce {blocks_text(announcement.blocks)} {attributes}\n")
+  }
+
+  text
+}
+
+fn blocks_text(blocks: [Block]) -> Text { blocks.map(block => "{block}").join(" ") }
+
 // Gives the session each message of a made-up one.
 pub fn play(edit session: Session, text: Str) {
   each_line(text, words => {
