@@ -114,8 +114,11 @@ fn list(drafts: [Draft]) {
 fn summary(drafts: [Draft], planned: Table) -> Text {
   announced = drafts.sum(draft => draft.announced.size)
   withdrawn = drafts.sum(draft => draft.withdrawn.size)
-  "{announced} announced, {withdrawn} withdrawn, {planned.size - announced} unchanged"
-    + ": {drafts.size.with_noun("message", "messages")}, {drafts.sum(draft => draft.size())} bytes"
+  unchanged = planned.size - announced
+  bytes = drafts.sum(draft => draft.size())
+  "{announced.with_commas()} announced, {withdrawn.with_commas()} withdrawn, "
+    + "{unchanged.with_commas()} unchanged: "
+    + "{drafts.size.with_noun("message", "messages")}, {bytes.with_commas()} bytes"
 }
 
 fn main() -> u8 {
