@@ -32,6 +32,8 @@ pub type WireSize = Int where 1 <= it <= 5
 
 pub fn Block.wire_size(self) -> WireSize { 1 + (Int(@length) + 7) / 8 }
 
+pub spec fn times_in(blocks: [Block], block: Block) -> Int { blocks.count(each => each == block) }
+
 pub fn parse_address(text: Str) -> u32? {
   if addr.parse(text) is some(:v4(address)) { address } else { none }
 }

@@ -1,23 +1,68 @@
 // Blocks that are waiting for a message.
-import ./blocks { Block }
+import ./blocks { Block, times_in }
 
 // The list at index i has the blocks that take i + 1 bytes, with the next to go at its end.
 pub type Pool { by_size: [List<Block>; 5] }
+  claim every index in 0..5 {
+    every block in @by_size[index] { block.wire_size() == index + 1 }
+  }
 
-pub fn Pool.new(blocks: [Block]) -> Pool {
-  var pool = Pool { by_size: [[], [], [], [], []] }
-  for block in reverse blocks { pool.by_size[block.wire_size() - 1].push(block) }
-  pool
+pub spec fn Pool.times(self, block: Block) -> Int {
+  times_in(@by_size[block.wire_size() - 1], block)
 }
 
-pub fn Pool.is_empty(self) -> Bool { @by_size.all(waiting => waiting.is_empty()) }
+pub fn Pool.new(blocks: [Block]) -> Pool {
+  claim every block: Block { result.times(block) == times_in(blocks, block) }
+
+  var by_size: [List<Block>; 5] = [[], [], [], [], []]
+  for at, block in reverse blocks {
+    invariant every index in 0..5 {
+      every each in by_size[index] { each.wire_size() == index + 1 }
+    }
+
+    invariant every each: Block {
+      times_in(by_size[each.wire_size() - 1], each) == times_in(blocks[at..], each)
+    }
+
+    by_size[block.wire_size() - 1].push(block)
+  }
+
+  Pool { by_size }
+}
+
+pub fn Pool.is_empty(self) -> Bool {
+  claim if result {
+    every block: Block { @times(block) == 0 }
+  }
+
+  @by_size.all(waiting => waiting.is_empty())
+}
 
 // Removes blocks until none that's left would fit, and returns them in order of address. It takes
 // the largest first, which keeps the small ones for the gaps.
 pub fn Pool.take_fitting(edit self, room: Size) -> List<Block> {
+  claim every block: Block {
+    (old self).times(block) == @times(block) + times_in(result, block)
+  }
+
+  claim every block in result { (old self).times(block) > 0 }
+  claim result.sum(block => block.wire_size()) <= room
+
   var taken = List<Block>(), left = room
   for index in reverse 0..5 {
+    invariant every block: Block {
+      (old self).times(block) == @times(block) + times_in(taken, block)
+    }
+
+    invariant taken.sum(block => block.wire_size()) + left == room and left >= 0
+
     while left > index {
+      invariant every block: Block {
+        (old self).times(block) == @times(block) + times_in(taken, block)
+      }
+
+      invariant taken.sum(block => block.wire_size()) + left == room and left >= 0
+
       taken.push(@by_size[index].pop() else break)
       left -= index + 1
     }

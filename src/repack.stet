@@ -1,10 +1,11 @@
 // Works out the messages that move a neighbor from one table to another.
 import ./as4
-import ./blocks { Block }
+import ./blocks { Block, times_in }
 import ./decode
+import ./differences { is_planned, times_announced }
 import ./encode { Draft }
 import ./pools { Pool }
-import ./routes { Shared, Table }
+import ./routes { Announcement, Shared, Table }
 import ./sessions { Session, Terms }
 
 pub table Obstacle | message: Str {
@@ -20,27 +21,101 @@ Unsendable is Shown {
   fn text(self) -> Text { "can't announce {@block}: {@obstacle.message}" }
 }
 
+// How many times the messages announce or withdraw a block.
+spec fn mentions(drafts: [Draft], block: Block) -> Int {
+  drafts.sum(draft => times_in(draft.announced, block) + times_in(draft.withdrawn, block))
+}
+
+// The message announces only planned routes, and withdraws only blocks that aren't in the plan.
+spec fn follows(draft: Draft, planned: Table) -> Bool {
+  (every block in draft.announced {
+    planned.has(block) and planned.get(block) == draft.attributes
+  }) and (every block in draft.withdrawn { not planned.has(block) })
+}
+
+spec fn all_follow(drafts: [Draft], planned: Table, terms: Terms) -> Bool {
+  every draft in drafts { follows(draft, planned) and draft.terms == terms }
+}
+
+// What a neighbor holds for a block after the messages, given what it held before.
+spec fn replayed(held: Shared?, drafts: [Draft], block: Block) -> Shared? {
+  last = drafts.last() else return held
+  routes.after_update(replayed(held, drafts[..drafts.size - 1], block), last.update(), block)
+}
+
+proof fn last_mention_settles(held: Shared?, drafts: [Draft], planned: Table, block: Block) {
+  require every draft in drafts { follows(draft, planned) }
+  claim replayed(held, drafts, block)
+    == if mentions(drafts, block) == 0 { held } else { planned.get(block) }
+
+  if drafts.size > 0 {
+    last_mention_settles(held, drafts[..drafts.size - 1], planned, block)
+  }
+}
+
 pub fn messages(
   current: Table,
   planned: Table,
   terms: Terms,
   allows_as4_path: Bool,
 ) -> List<Draft> {
-  changed = planned.keys().filter(block => current.get(block) != planned.get(block)).sorted()
-  var drafts = List<Draft>()
-  for attributes, group in changed.group_by(block => planned[block]) {
-    if number_obstacle(attributes, terms, allows_as4_path) is some(obstacle) {
-      fail Unsendable { block: group[0], obstacle }
+  claim if succeeds {
+    every block: Block {
+      replayed(current.get(block), result, block) == planned.get(block)
     }
-
-    drafts.append(announcements(attributes, group, terms))
   }
 
-  add_withdrawals(
-    edit drafts,
-    current.keys().filter(block => not planned.has(block)).sorted(),
-    terms,
-  )
+  claim if succeeds {
+    every block: Block {
+      mentions(result, block) == if current.get(block) == planned.get(block) { 0 } else { 1 }
+    }
+  }
+
+  claim if succeeds { all_follow(result, planned, terms) }
+
+  changes = differences.between(current, planned)
+  var drafts = announce_all(changes.groups, terms, allows_as4_path)
+  add_withdrawals(edit drafts, changes.withdrawn, terms)
+  prove every draft in drafts { follows(draft, planned) }
+  prove every block: Block {
+    replayed(current.get(block), drafts, block) == planned.get(block)
+  } by {
+    last_mention_settles(current.get(block), drafts, planned, block)
+  }
+
+  drafts
+}
+
+fn announce_all(groups: [Announcement], terms: Terms, allows_as4_path: Bool) -> List<Draft> {
+  claim if succeeds {
+    every block: Block { mentions(result, block) == times_announced(groups, block) }
+  }
+
+  claim if succeeds {
+    every planned: Table {
+      if (every group in groups { is_planned(group, planned) }) {
+        all_follow(result, planned, terms)
+      }
+    }
+  }
+
+  var drafts = List<Draft>()
+  for at, group in groups {
+    invariant every planned: Table {
+      if (every each in groups { is_planned(each, planned) }) { all_follow(drafts, planned, terms) }
+    }
+
+    invariant every block: Block {
+      mentions(drafts, block) == times_announced(groups[..at], block)
+    }
+
+    if number_obstacle(group.attributes, terms, allows_as4_path) is some(obstacle) {
+      fail Unsendable { block: group.blocks[0], obstacle }
+    }
+
+    drafts.append(announcements(group.attributes, group.blocks, terms))
+  }
+
   drafts
 }
 
@@ -51,6 +126,19 @@ fn number_obstacle(attributes: Shared, terms: Terms, allows_as4_path: Bool) -> O
 }
 
 fn announcements(attributes: Shared, group: [Block], terms: Terms) -> List<Draft> {
+  claim if succeeds {
+    every block: Block { mentions(result, block) == times_in(group, block) }
+  }
+
+  claim if succeeds {
+    every draft in result {
+      draft.attributes == attributes
+        and draft.terms == terms
+        and draft.withdrawn.is_empty()
+        and every block in draft.announced { group.has(block) }
+    }
+  }
+
   empty = Draft.announcing(attributes, terms)
     else fail Unsendable { block: group[0], obstacle: :too_large }
   if group.first_where(block => block.wire_size() > empty.room) is some(block) {
@@ -59,6 +147,10 @@ fn announcements(attributes: Shared, group: [Block], terms: Terms) -> List<Draft
 
   var pool = Pool(group), drafts = List<Draft>()
   while not pool.is_empty() {
+    invariant every block: Block {
+      mentions(drafts, block) + pool.times(block) == times_in(group, block)
+    }
+
     var draft = copy empty
     draft.announce(pool.take_fitting(draft.room))
     drafts.push(draft)
@@ -70,9 +162,55 @@ fn announcements(attributes: Shared, group: [Block], terms: Terms) -> List<Draft
 // Withdrawals use the room that announcements have left, before they get messages of their own.
 // They go as late as they can, so that a block's replacement usually arrives first.
 fn add_withdrawals(edit drafts: List<Draft>, withdrawn: [Block], terms: Terms) {
+  claim every planned: Table {
+    if all_follow(old drafts, planned, terms)
+        and (every block in withdrawn { not planned.has(block) }) {
+      all_follow(drafts, planned, terms)
+    }
+  }
+
+  claim every block: Block {
+    mentions(drafts, block) == mentions(old drafts, block) + times_in(withdrawn, block)
+  }
+
   var pool = Pool(withdrawn)
-  for at in reverse 0..drafts.size { drafts[at].withdraw(pool.take_fitting(drafts[at].room)) }
+  for at in reverse 0..drafts.size {
+    invariant every planned: Table {
+      if all_follow(old drafts, planned, terms)
+          and (every block in withdrawn { not planned.has(block) }) {
+        all_follow(drafts, planned, terms)
+      }
+    }
+
+    invariant every block: Block {
+      if pool.times(block) > 0 { withdrawn.has(block) }
+    }
+
+    invariant every block: Block {
+      mentions(drafts, block) + pool.times(block)
+        == mentions(old drafts, block) + times_in(withdrawn, block)
+    }
+
+    drafts[at].withdraw(pool.take_fitting(drafts[at].room))
+  }
+
   while not pool.is_empty() {
+    invariant every planned: Table {
+      if all_follow(old drafts, planned, terms)
+          and (every block in withdrawn { not planned.has(block) }) {
+        all_follow(drafts, planned, terms)
+      }
+    }
+
+    invariant every block: Block {
+      if pool.times(block) > 0 { withdrawn.has(block) }
+    }
+
+    invariant every block: Block {
+      mentions(drafts, block) + pool.times(block)
+        == mentions(old drafts, block) + times_in(withdrawn, block)
+    }
+
     var draft = Draft(terms)
     draft.withdraw(pool.take_fitting(draft.room))
     drafts.push(draft)
