@@ -14,11 +14,17 @@ fn has_wide(hop: Hop) -> Bool { hop.networks().any(is_wide) }
 fn is_internal(hop: Hop) -> Bool { hop is :confederation_network(_) | :confederation_set(_) }
 
 pub fn is_needed(route: Attributes) -> Bool {
+  claim result == not attributes.has_two_byte_numbers(route)
+
   route.path.any(has_wide) or (route.aggregator is some(by) and is_wide(by.network))
 }
 
 // Returns what has to be sent beside the route's own attributes.
 pub fn extras(route: Attributes) -> Extras {
+  claim if attributes.has_two_byte_numbers(route) {
+    result.path is none and result.aggregator is none
+  }
+
   Extras {
     path: if route.path.any(has_wide) {
       route.path.filter(hop => not is_internal(hop))

@@ -15,6 +15,16 @@ pub data Attributes {
   others: Members<Opaque> = Members.empty(),
 }
 
+// Every network number in the path and the aggregator fits in two bytes.
+pub spec fn has_two_byte_numbers(route: Attributes) -> Bool {
+  (every hop in route.path {
+    match hop {
+      :network(number) | :confederation_network(number) => number <= 65535
+      :set(set) | :confederation_set(set) => every number in set.items { number <= 65535 }
+    }
+  }) and if route.aggregator is some(by) { by.network <= 65535 } else { true }
+}
+
 // The cases are in the order of their codes.
 pub type Origin = igp | egp | incomplete
 

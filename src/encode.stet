@@ -34,14 +34,14 @@ pub fn Draft.announcing(attributes: Shared, terms: Terms) -> Draft? {
 }
 
 pub fn Draft.announce(edit self, blocks: [Block]) {
-  require @attributes is not none, size_of(blocks) <= @room
+  proved require @attributes is not none, size_of(blocks) <= @room
 
   @room -= size_of(blocks)
   @announced.extend(blocks)
 }
 
 pub fn Draft.withdraw(edit self, blocks: [Block]) {
-  require size_of(blocks) <= @room
+  proved require size_of(blocks) <= @room
 
   @room -= size_of(blocks)
   @withdrawn.extend(blocks)

@@ -1,5 +1,6 @@
 // Works out the messages that move a neighbor from one table to another.
 import ./as4
+import ./attributes { has_two_byte_numbers }
 import ./blocks { Block, times_in }
 import ./decode
 import ./differences { is_planned, times_announced }
@@ -37,6 +38,12 @@ spec fn all_follow(drafts: [Draft], planned: Table, terms: Terms) -> Bool {
   every draft in drafts { follows(draft, planned) and draft.terms == terms }
 }
 
+spec fn all_two_byte(drafts: [Draft]) -> Bool {
+  every draft in drafts {
+    if draft.attributes is some(route) { has_two_byte_numbers(route.value) }
+  }
+}
+
 // What a neighbor holds for a block after the messages, given what it held before.
 spec fn replayed(held: Shared?, drafts: [Draft], block: Block) -> Shared? {
   last = drafts.last() else return held
@@ -72,6 +79,7 @@ pub fn messages(
   }
 
   claim if succeeds { all_follow(result, planned, terms) }
+  claim if succeeds and terms.width == :two and not allows_as4_path { all_two_byte(result) }
 
   changes = differences.between(current, planned)
   var drafts = announce_all(changes.groups, terms, allows_as4_path)
@@ -99,8 +107,11 @@ fn announce_all(groups: [Announcement], terms: Terms, allows_as4_path: Bool) -> 
     }
   }
 
+  claim if succeeds and terms.width == :two and not allows_as4_path { all_two_byte(result) }
+
   var drafts = List<Draft>()
   for at, group in groups {
+    invariant if terms.width == :two and not allows_as4_path { all_two_byte(drafts) }
     invariant every planned: Table {
       if (every each in groups { is_planned(each, planned) }) { all_follow(drafts, planned, terms) }
     }
@@ -162,6 +173,7 @@ fn announcements(attributes: Shared, group: [Block], terms: Terms) -> List<Draft
 // Withdrawals use the room that announcements have left, before they get messages of their own.
 // They go as late as they can, so that a block's replacement usually arrives first.
 fn add_withdrawals(edit drafts: List<Draft>, withdrawn: [Block], terms: Terms) {
+  claim if all_two_byte(old drafts) { all_two_byte(drafts) }
   claim every planned: Table {
     if all_follow(old drafts, planned, terms)
         and (every block in withdrawn { not planned.has(block) }) {
