@@ -92,7 +92,8 @@ fn path_bytes(path: [Hop], width: Width) -> List<u8> {
     hops_per_segment = if kind is :set | :confederation_set { 1 } else { max_segment_size }
     for hops in run.chunks(hops_per_segment) {
       numbers = hops.flat_map(hop => hop.networks())
-      out.extend([kind.code, u8(numbers.size)])
+      count = u8.of(numbers.size) else panic("a segment has one set, or at most 255 single hops")
+      out.extend([kind.code, count])
       for number in numbers { put_network(edit out, number, width) }
     }
   }

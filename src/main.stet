@@ -1,4 +1,6 @@
 // The repack command. Only this module touches files and streams.
+must only panic explicitly
+
 import cli
 import io
 import system
@@ -100,7 +102,7 @@ fn diff(files: SessionFiles, options: Diff) {
     list(drafts)
   }
 
-  io.print_error("{summary(drafts, planned)}; {terms}")
+  io.print_error("{summary(drafts, planned, stream.size)}; {terms}")
 }
 
 fn list(drafts: [Draft]) {
@@ -111,11 +113,10 @@ fn list(drafts: [Draft]) {
   )
 }
 
-fn summary(drafts: [Draft], planned: Table) -> Text {
-  announced = drafts.sum(draft => draft.announced.size)
-  withdrawn = drafts.sum(draft => draft.withdrawn.size)
+fn summary(drafts: [Draft], planned: Table, bytes: Size) -> Text {
+  announced = drafts.flat_map(draft => draft.announced).size
+  withdrawn = drafts.flat_map(draft => draft.withdrawn).size
   unchanged = planned.size - announced
-  bytes = drafts.sum(draft => draft.size())
   "{announced.with_commas()} announced, {withdrawn.with_commas()} withdrawn, "
     + "{unchanged.with_commas()} unchanged: "
     + "{drafts.size.with_noun("message", "messages")}, {bytes.with_commas()} bytes"

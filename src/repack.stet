@@ -121,13 +121,17 @@ fn announce_all(groups: [Announcement], terms: Terms, allows_as4_path: Bool) -> 
     }
 
     if number_obstacle(group.attributes, terms, allows_as4_path) is some(obstacle) {
-      fail Unsendable { block: group.blocks[0], obstacle }
+      fail first_unsendable(group.blocks, obstacle)
     }
 
     drafts.append(announcements(group.attributes, group.blocks, terms))
   }
 
   drafts
+}
+
+fn first_unsendable(group: [Block], obstacle: Obstacle) -> Unsendable {
+  Unsendable { block: group.first() else panic("a group has a block"), obstacle }
 }
 
 fn number_obstacle(attributes: Shared, terms: Terms, allows_as4_path: Bool) -> Obstacle? {
@@ -150,8 +154,7 @@ fn announcements(attributes: Shared, group: [Block], terms: Terms) -> List<Draft
     }
   }
 
-  empty = Draft.announcing(attributes, terms)
-    else fail Unsendable { block: group[0], obstacle: :too_large }
+  empty = Draft.announcing(attributes, terms) else fail first_unsendable(group, :too_large)
   if group.first_where(block => block.wire_size() > empty.room) is some(block) {
     fail Unsendable { block, obstacle: :too_large }
   }

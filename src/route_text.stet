@@ -85,7 +85,7 @@ fn each_line(text: Str, handle: fn([Str]) fails Mistake) {
 }
 
 fn parse_announcement(words: [Str]) -> Announcement {
-  block_count = words.find_where(word => not word[0].is_digit()) else words.size
+  block_count = words.find_where(word => word.get(0) is not some('0'..='9')) else words.size
   blocks = parse_blocks(words[..block_count])
   Announcement { attributes: Frozen.of(attribute_text.parse(words[block_count..])), blocks }
 }
