@@ -10,7 +10,7 @@ import ./attributes {
 }
 import ./blocks { Block, Length }
 import ./routes { Announcement, Update }
-import ./sessions { Message, Offer, Session, Width }
+import ./sessions { Message, Offer, Router, Session, Width }
 
 pub const marker: [u8; 16] = [0xff; 16]
 pub const header_size = 19
@@ -129,7 +129,7 @@ data Capability { code: u8, value: [u8] }
 
 fn read_open(edit body: cursor.Cursor) -> Offer {
   if body.u8() != 4 { fail Damage.bad_version }
-  _network_hold_time_and_id = body.bytes(8)
+  (network, _hold_time, id) = (body.be16(), body.be16(), body.be32())
 
   // In RFC 9072's form, a parameter of type 255 says that the lengths have two bytes.
   is_wide = body.rest is [1..=255, 255, ..]
@@ -146,12 +146,16 @@ fn read_open(edit body: cursor.Cursor) -> Offer {
     }
   }
 
-  offer_of(capabilities)
+  offer_of(Router { network, id }, capabilities)
 }
 
-fn offer_of(capabilities: [Capability]) -> Offer {
+fn offer_of(router: Router, capabilities: [Capability]) -> Offer {
   // A side that names no families has just IPv4 unicast.
-  var offer = Offer { ipv4_routes: capabilities.all(each => each.code != multiprotocol_capability) }
+  var offer = Offer {
+    router,
+    ipv4_routes: capabilities.all(each => each.code != multiprotocol_capability),
+  }
+
   for capability in capabilities {
     var value = cursor.new(capability.value)
     match capability.code {
@@ -163,7 +167,7 @@ fn offer_of(capabilities: [Capability]) -> Offer {
       }
       decode.extended_message_capability => offer.extended_messages = true
       decode.four_byte_capability => {
-        _network = value.be32()
+        offer.router = Router { ..router, network: value.be32() }
         offer.four_byte_numbers = true
       }
       decode.add_path_capability => while not value.is_at_end() {

@@ -1,5 +1,5 @@
 import ./route_text
-import ./samples { hex, message, open, update }
+import ./samples { hex, message, open, reply, update }
 
 fn played(stream: [u8]) -> Session {
   var session = Session()
@@ -13,6 +13,8 @@ fn refusal(stream: [u8]) -> Text {
   ""
 }
 
+const router = Router { network: 64500, id: 0xc000_0201 }
+
 test "an OPEN's capabilities are read, and unknown ones are skipped" {
   (capabilities, offer) = each(
     ("", Offer {}),
@@ -24,17 +26,23 @@ test "an OPEN's capabilities are read, and unknown ones are skipped" {
     ("4504 00010102", Offer { sends_path_ids: true }),
     ("4504 00010103", Offer { sends_path_ids: true, receives_path_ids: true }),
   )
-  expect played(open(capabilities)).stage == :half_open(offer)
+  expect played(open(capabilities)).stage == :half_open(Offer { ..offer, router })
 }
 
 test "capabilities may be in several parameters, in the short form or the wide one" {
   parameters = each("0c 0202 0600 0206 41040000fbf4", "ff ff 000e 020002 0600 020006 41040000fbf4")
   expect played(message(1, hex("04 fbf4 005a c0000201 {parameters}"))).stage
-    == :half_open(Offer { four_byte_numbers: true, extended_messages: true })
+    == :half_open(Offer { router, four_byte_numbers: true, extended_messages: true })
+}
+
+test "one router's OPEN doesn't count as both sides' offers" {
+  offer = open(samples.four_byte_capability)
+  expect refusal(offer + offer) == sessions.Problem.same_router.message
+  expect refusal(offer + open("4104 0000fbf5")) == ""  // Another network may use the same id.
 }
 
 test "a KEEPALIVE or a refresh request changes nothing, and a NOTIFICATION ends the session" {
-  up = open("") + open("") + message(4, []) + message(5, hex("0001 00 01"))
+  up = open("") + reply("") + message(4, []) + message(5, hex("0001 00 01"))
   expect played(up).stage == :established(sessions.Terms { width: :two, max_message_size: 4096 })
   expect played(up + message(3, hex("0602 00"))).stage == :closed
 }
@@ -59,16 +67,16 @@ test "a damaged message is refused with its place" {
 
 test "a message over 4096 bytes needs both sides to have offered extended messages" {
   long = message(3, List.filled(65535 - 19, u8(0)))
-  expect refusal(open("0600") + open("0600") + long) == ""
-  expect refusal(open("0600") + open("") + long) == Damage.too_long.message
+  expect refusal(open("0600") + reply("0600") + long) == ""
+  expect refusal(open("0600") + reply("") + long) == Damage.too_long.message
 }
 
 // ## UPDATE
 
-fn two_byte_start() -> List<u8> { open(samples.four_byte_capability) + open("") }
+fn two_byte_start() -> List<u8> { open(samples.four_byte_capability) + reply("") }
 
 fn four_byte_start() -> List<u8> {
-  open(samples.four_byte_capability) + open(samples.four_byte_capability)
+  open(samples.four_byte_capability) + reply(samples.four_byte_capability)
 }
 
 const origin_and_next_hop = "40010100 400304c0000201"

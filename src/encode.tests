@@ -18,9 +18,10 @@ fn announcing(attributes: Shared, width: Width) -> Draft {
 
 // Returns the attributes that a neighbor has after one announcement.
 fn received(attributes: Shared, width: Width) -> Shared? {
-  opened = samples.open(if width == :four { "0600 41040000fbf4" } else { "0600" })
+  offers = if width == :four { "0600 41040000fbf4" } else { "0600" }
+  opened = samples.open(offers) + samples.reply(offers)
   var session = Session()
-  decode.play(edit session, opened + opened + announcing(attributes, width).bytes())
+  decode.play(edit session, opened + announcing(attributes, width).bytes())
   session.table.get(block("10.0.0.0/8"))
 }
 

@@ -1,6 +1,6 @@
 // These tests run the real main on a simulated machine.
 import server/scenarios { CommandResult, read_file, read_file_bytes, run_command, write_file }
-import ./samples { open, update }
+import ./samples { open, reply, update }
 
 const session_text = """
   open four-byte-as
@@ -53,7 +53,7 @@ test "a session that can't be used exits with 1, and a wrong command line with 2
 }
 
 test "table reads a saved session, and says where one is damaged" with scenarios {
-  saved = open("") + open("") + update("", "40010100 4002040201fbf4 400304c0000201", "080a")
+  saved = open("") + reply("") + update("", "40010100 4002040201fbf4 400304c0000201", "080a")
   expected = """
     # 1 route; two-byte network numbers, messages of up to 4096 bytes
     10.0.0.0/8 next-hop=192.0.2.1 path=64500 origin=igp

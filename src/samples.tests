@@ -7,9 +7,13 @@ pub fn message(code: u8, body: [u8]) -> List<u8> {
   concat([List.filled(16, u8(0xff)), u16(19 + body.size).be_bytes(), [code], body])
 }
 
-pub fn open(capabilities: Str) -> List<u8> {
+// The two sides' OPENs, which differ in their identifiers.
+pub fn open(capabilities: Str) -> List<u8> { open_from("c0000201", capabilities) }
+pub fn reply(capabilities: Str) -> List<u8> { open_from("c0000202", capabilities) }
+
+fn open_from(id: Str, capabilities: Str) -> List<u8> {
   value = hex(capabilities)
-  message(1, concat([hex("04 fbf4 005a c0000201"), [u8(value.size + 2), 2, u8(value.size)], value]))
+  message(1, concat([hex("04 fbf4 005a {id}"), [u8(value.size + 2), 2, u8(value.size)], value]))
 }
 
 pub const four_byte_capability = "41 04 0000fbf4"

@@ -1,8 +1,12 @@
 // A session: the terms that its two OPENs settle, and the table that its UPDATEs build.
 import ./routes { Table, Update }
 
-// The capabilities in one side's OPEN that change how UPDATEs are written.
+// A router's network and BGP identifier.
+pub data Router { network: u32, id: u32 }
+
+// Who sent an OPEN, and those of its capabilities that change how UPDATEs are written.
 pub data Offer {
+  router: Router? = none,           // A made-up session doesn't say.
   four_byte_numbers: Bool = false,  // RFC 6793
   extended_messages: Bool = false,  // RFC 8654
   ipv4_routes: Bool = true,         // RFC 4760
@@ -38,6 +42,7 @@ pub table Problem | message: Str {
   early_update    | "an UPDATE comes before both sides' OPENs"
   extra_open      | "a third OPEN comes with no NOTIFICATION before it"
   closed          | "a NOTIFICATION ended the session, so the neighbor has dropped its routes"
+  same_router     | "both OPENs come from the same router"
   no_ipv4         | "the two sides didn't both offer IPv4 unicast routes"
   path_ids        | "the two sides agreed on ADD-PATH, which isn't supported"
 }
@@ -55,6 +60,7 @@ pub fn negotiate(first: Offer, second: Offer) -> Terms {
     }
   }
 
+  if first.router is not none and first.router == second.router { fail Problem.same_router }
   if not (first.ipv4_routes and second.ipv4_routes) { fail Problem.no_ipv4 }
   if has_path_ids(first, second) or has_path_ids(second, first) { fail Problem.path_ids }
   is_extended = first.extended_messages and second.extended_messages

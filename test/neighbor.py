@@ -17,10 +17,10 @@ def message(kind, body):
     return b"\xff" * 16 + struct.pack("!HB", 19 + len(body), kind) + body
 
 
-def open_message(four_byte, extended):
+def open_message(router_id, four_byte, extended):
     capabilities = b"\x41\x04\0\0\xfb\xf4" * four_byte + b"\x06\0" * extended + b"\x02\0"
     parameters = bytes([2, len(capabilities)]) + capabilities
-    return message(1, struct.pack("!BHHIB", 4, 64500, 90, 1, len(parameters)) + parameters)
+    return message(1, struct.pack("!BHHIB", 4, 64500, 90, router_id, len(parameters)) + parameters)
 
 
 def pack(code, numbers):
@@ -130,7 +130,7 @@ def check(first, second, block_count, route_count):
     planned.update((random_block(rng), rng.choice(routes)) for _ in range(block_count // 5))
 
     with open("session", "wb") as file:
-        file.write(open_message(*first) + open_message(*second) + message(4, b""))
+        file.write(open_message(1, *first) + open_message(2, *second) + message(4, b""))
         file.writelines(announcement(route, blocks, four_byte) for route, blocks in groups(held))
     with open("plan", "w") as file:
         file.writelines(plan_line(route, blocks) for route, blocks in groups(planned))
