@@ -62,7 +62,6 @@ fn grouped(changed: [Block], planned: Table) -> List<Announcement> {
       times_announced(groups, each) == times_in(changed[..at], each)
     }
 
-    invariant every group in groups { is_planned(group, planned) }
     invariant every attributes, position in positions {
       position < groups.size and groups[position].attributes == attributes
     }

@@ -113,7 +113,7 @@ test "a refusal leaves the output as it was" with scenarios {
   })
 }
 
-test "an input is never overwritten or read twice" with scenarios {
+test "a named input is never overwritten, and standard input isn't read twice" with scenarios {
   with_tool(() => {
     expect run_command("diff session --plan plan -o ./plan").exit_code == 2
     expect run_command("diff session --plan plan -o session").exit_code == 2

@@ -15,17 +15,7 @@ pub fn Pool.new(blocks: [Block]) -> Pool {
   claim every block: Block { result.times(block) == times_in(blocks, block) }
 
   var by_size: [List<Block>; 5] = [[], [], [], [], []]
-  for at, block in reverse blocks {
-    invariant every index in 0..5 {
-      every each in by_size[index] { each.wire_size() == index + 1 }
-    }
-
-    invariant every each: Block {
-      times_in(by_size[each.wire_size() - 1], each) == times_in(blocks[at..], each)
-    }
-
-    by_size[block.wire_size() - 1].push(block)
-  }
+  for block in reverse blocks { by_size[block.wire_size() - 1].push(block) }
 
   Pool { by_size }
 }
@@ -50,10 +40,6 @@ pub fn Pool.take_fitting(edit self, room: Size) -> List<Block> {
 
   var taken = List<Block>(), left = room
   for index in reverse 0..5 {
-    invariant every block: Block {
-      (old self).times(block) == @times(block) + times_in(taken, block)
-    }
-
     invariant taken.sum(block => block.wire_size()) + left == room and left >= 0
 
     while left > index {

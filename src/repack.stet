@@ -66,19 +66,24 @@ pub fn messages(
   terms: Terms,
   allows_as4_path: Bool,
 ) -> List<Draft> {
+  // Replaying the messages gives exactly the planned table.
   claim if succeeds {
     every block: Block {
       replayed(current.get(block), result, block) == planned.get(block)
     }
   }
 
+  // A block that has changed is mentioned once, and any other isn't mentioned.
   claim if succeeds {
     every block: Block {
       mentions(result, block) == if current.get(block) == planned.get(block) { 0 } else { 1 }
     }
   }
 
+  // Blocks share a message only if the plan gives them the same attributes.
   claim if succeeds { all_follow(result, planned, terms) }
+
+  // A two-byte session isn't told a four-byte number unless the user asked for that.
   claim if succeeds and terms.width == :two and not allows_as4_path { all_two_byte(result) }
 
   changes = differences.between(current, planned)
@@ -110,16 +115,7 @@ fn announce_all(groups: [Announcement], terms: Terms, allows_as4_path: Bool) -> 
   claim if succeeds and terms.width == :two and not allows_as4_path { all_two_byte(result) }
 
   var drafts = List<Draft>()
-  for at, group in groups {
-    invariant if terms.width == :two and not allows_as4_path { all_two_byte(drafts) }
-    invariant every planned: Table {
-      if (every each in groups { is_planned(each, planned) }) { all_follow(drafts, planned, terms) }
-    }
-
-    invariant every block: Block {
-      mentions(drafts, block) == times_announced(groups[..at], block)
-    }
-
+  for group in groups {
     if number_obstacle(group.attributes, terms, allows_as4_path) is some(obstacle) {
       fail first_unsendable(group.blocks, obstacle)
     }
@@ -174,7 +170,7 @@ fn announcements(attributes: Shared, group: [Block], terms: Terms) -> List<Draft
 }
 
 // Withdrawals use the room that announcements have left, before they get messages of their own.
-// They go as late as they can, so that a block's replacement usually arrives first.
+// The last announcements are filled first, so that a block's replacement usually comes before it.
 fn add_withdrawals(edit drafts: List<Draft>, withdrawn: [Block], terms: Terms) {
   claim if all_two_byte(old drafts) { all_two_byte(drafts) }
   claim every planned: Table {
@@ -201,22 +197,10 @@ fn add_withdrawals(edit drafts: List<Draft>, withdrawn: [Block], terms: Terms) {
       if pool.times(block) > 0 { withdrawn.has(block) }
     }
 
-    invariant every block: Block {
-      mentions(drafts, block) + pool.times(block)
-        == mentions(old drafts, block) + times_in(withdrawn, block)
-    }
-
     drafts[at].withdraw(pool.take_fitting(drafts[at].room))
   }
 
   while not pool.is_empty() {
-    invariant every planned: Table {
-      if all_follow(old drafts, planned, terms)
-          and (every block in withdrawn { not planned.has(block) }) {
-        all_follow(drafts, planned, terms)
-      }
-    }
-
     invariant every block: Block {
       if pool.times(block) > 0 { withdrawn.has(block) }
     }
