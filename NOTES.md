@@ -14,3 +14,24 @@
 4. Blocks share an announcement only if all their attributes match.
 5. No message is larger than the session's size limit.
 6. A damaged session or plan is refused, and nothing is written.
+
+## Other rules
+- A table is what the neighbor was told, before its own policy. Nothing checks for loops, a reachable
+  next hop, or whether LOCAL_PREF suits the session.
+- These don't make a route differ: the order of attributes, how a path is cut into sequences, the
+  order or repeats of communities or of a set's members, bits past a block's length in a message, and
+  the Partial flag of an attribute that has a name in a plan. That flag is written as 0.
+- A missing MED differs from a MED of 0. An attribute in `others` is compared by its flags and bytes.
+- A malformed message refuses the whole session, where a router might only drop the route (RFC 7606).
+- If one UPDATE both withdraws and announces a block, it's announced.
+- A NOTIFICATION empties the table, and two new OPENs may follow. A session that's left closed is
+  refused, and so is one whose two OPENs come from the same router.
+- A made-up session's lines have no size limit, and may have four-byte numbers whatever was offered,
+  as if they had come in AS4_PATH.
+- A plan is refused if it lists a block twice or with bits set past its length, or if a changed route
+  can't be sent: it doesn't fit in a message, or AS4_PATH would lose its confederation hops.
+- An empty plan withdraws everything.
+- The output has only UPDATEs, with no OPEN and no end-of-table marker. It's empty if nothing changed.
+- Withdrawals fill the spare room in announcements, starting from the last, before they get messages
+  of their own. So a block may be withdrawn before the blocks that replace it are announced.
+- `--out` is replaced whole or not at all, and can't be one of the named inputs.
