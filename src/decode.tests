@@ -29,6 +29,19 @@ test "an OPEN's capabilities are read, and unknown ones are skipped" {
   expect played(open(capabilities)).stage == :half_open(Offer { ..offer, router })
 }
 
+test "a side that names families offers IPv4 unicast only if it names that one" {
+  family = each("0000", "0001", "0002", "0101")
+  subfamily = each("00", "01", "02", "04", "80")
+  offer = open("0104 {family} 00 {subfamily}")
+  expected = if family == "0001" and subfamily == "01" {
+    ""
+  } else {
+    sessions.Problem.no_ipv4.message
+  }
+
+  expect refusal(offer + reply("")) == expected and refusal(reply("") + offer) == expected
+}
+
 test "capabilities may be in several parameters, in the short form or the wide one" {
   parameters = each("0c 0202 0600 0206 41040000fbf4", "ff ff 000e 020002 0600 020006 41040000fbf4")
   expect played(message(1, hex("04 fbf4 005a c0000201 {parameters}"))).stage
@@ -63,6 +76,12 @@ test "a damaged message is refused with its place" {
     (message(5, hex("0001 01 01")), Damage.enhanced_refresh),
   )
   expect played(open("") + bytes) fails BadMessage { number: 2, offset: 31, reason: damage.message }
+}
+
+test "every bit of the marker is checked" {
+  var keepalive = message(4, [])
+  keepalive[each(0..16)] ^= u8(1) << each(0..8)
+  expect refusal(keepalive) == Damage.bad_marker.message
 }
 
 test "a message over 4096 bytes needs both sides to have offered extended messages" {
@@ -127,6 +146,47 @@ test "a damaged attribute is refused with its code" {
   )
   expect refusal(two_byte_start() + update("", "{origin_and_next_hop} {attribute}", "080a"))
     == "attribute {code}: {damage.message}"
+}
+
+test "an announcement needs ORIGIN, AS_PATH and NEXT_HOP, but a withdrawal doesn't" {
+  (attributes, missing) = each(
+    ("400200 400304c0000201", 1),
+    ("40010100 400304c0000201", 2),
+    ("40010100 400200", 3),
+    ("", 1),
+  )
+  expect refusal(two_byte_start() + update("", attributes, "080a"))
+    == "attribute {missing}: {Damage.missing.message}"
+  expect refusal(two_byte_start() + update("080a", attributes, "")) == ""
+}
+
+test "multiprotocol routes are refused, with or without other blocks" {
+  (attribute, code) = each(("800e0b 000101 04c0000201 00 080b", 14), ("800f05 000101 080b", 15))
+  sent = update("", "{origin_and_next_hop} 400200 {attribute}", each("", "080a"))
+  expect refusal(two_byte_start() + sent) == "attribute {code}: {Damage.multiprotocol.message}"
+}
+
+test "an attribute is accepted only with the Optional and Transitive flags of its type" {
+  // The last column has the values that the top three bits of the flags may have.
+  (code, value, allowed) = each(
+    (1, "00", "23"),
+    (2, "0201 0001", "23"),
+    (3, "c0000201", "23"),
+    (4, "00000005", "45"),
+    (5, "00000064", "23"),
+    (6, "", "23"),
+    (7, "0001 c0000201", "67"),
+    (8, "00010002", "67"),
+    (16, "0002fbf400000001", "67"),
+    (17, "0201 00010000", "67"),
+    (18, "00010000 c0000201", "67"),
+    (32, "00000001 00000002 00000003", "67"),
+    (99, "aa", "467"),
+  )
+  bits = each(0..8)
+  attribute = "{(bits * 32).hex(2)} {code.hex(2)} {hex(value).size.hex(2)} {value}"
+  expect refusal(two_byte_start() + update("", attribute, ""))
+    == if allowed.contains("{bits}") { "" } else { "attribute {code}: {Damage.bad_flags.message}" }
 }
 
 test "a damaged or early UPDATE is refused" {
