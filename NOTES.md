@@ -31,6 +31,10 @@
 - A plan is refused if it lists a block twice or with bits set past its length, or if a changed route
   can't be sent: it doesn't fit in a message, or AS4_PATH would lose its confederation hops.
 - An empty plan withdraws everything.
+- A comment with a control character other than a tab is refused, since it may be hiding lines that
+  end with a bare CR or were overwritten with zeros.
+- Damage that leaves a valid input can't be noticed, such as a changed digit, or a file that's cut
+  between two messages or words.
 - The output has only UPDATEs, with no OPEN and no end-of-table marker. It's empty if nothing changed.
 - Withdrawals fill the spare room in announcements, starting from the last, before they get messages
   of their own. So a block may be withdrawn before the blocks that replace it are announced.

@@ -78,11 +78,20 @@ fn parse_offer(words: [Str]) -> Offer {
 // Passes on the words of each line that has any.
 fn each_line(text: Str, handle: fn([Str]) fails Mistake) {
   for index, line in text.lines() {
-    words = line.cut('#').0.words().list()
+    (said, comment) = line.cut('#')
+    if comment is some(skipped) and has_control(skipped.trim_end()) {
+      fail BadLine { number: index + 1, reason: "its comment has a control character" }
+    }
+
+    words = said.words().list()
     if words.is_empty() { continue }
     handle(words) catch mistake { fail BadLine { number: index + 1, reason: mistake.reason } }
   }
 }
+
+// A comment would hide lines that end with a bare CR, or that were overwritten with zeros, and the
+// routes on them would be withdrawn.
+fn has_control(comment: Str) -> Bool { comment.bytes.any(byte => byte < ' ' and byte != '\t') }
 
 fn parse_announcement(words: [Str]) -> Announcement {
   block_count = words.find_where(word => word.get(0) is not some('0'..='9')) else words.size

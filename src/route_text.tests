@@ -33,6 +33,16 @@ test "a mistake in a table is refused with its line" {
   }
 }
 
+test "a damaged plan isn't taken for one long comment, which would withdraw everything" {
+  plan = each("# 1 route\r9.0.0.0/8 next-hop=1.1.1.1 path=1\r", "# 1 ro\u{0}\u{0}\u{0}\u{0}")
+  expect parse_table(plan) fails BadLine {
+    number: 1,
+    reason: "its comment has a control character",
+  }
+
+  expect parse_table("#\tZürich\r\n# The end\r").is_empty()
+}
+
 test "a mistake in a made-up session is refused with its line" {
   (line, reason) = each(
     ("open add-path", "`add-path` isn't four-byte-as or extended-messages"),
