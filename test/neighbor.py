@@ -4,6 +4,8 @@
 It saves a session, plans some changes, and replays what the built program writes. The last case is
 as large as the Internet's IPv4 table.
 """
+import collections
+import itertools
 import os
 import random
 import socket
@@ -11,6 +13,14 @@ import struct
 import subprocess
 
 AS_TRANS = 23456
+SET, SEQUENCE, CONFED_SEQUENCE, CONFED_SET = 1, 2, 3, 4
+
+# A path is a tuple of hops, each a segment type and its numbers. Sets of any kind are sorted.
+Route = collections.namedtuple(
+    "Route",
+    "path next_hop med communities origin local_pref atomic aggregator extended large others",
+    defaults=[0, None, False, None, (), (), ()],
+)
 
 
 def message(kind, body):
@@ -27,29 +37,60 @@ def pack(code, numbers):
     return struct.pack(f"!{len(numbers)}{code}", *numbers)
 
 
-def attributes_of(route, four_byte):
-    """Returns the flags and value that each attribute's code should have."""
-    path, next_hop, med, communities = route
-    segment = bytes([2, len(path)])
-    found = {1: (0x40, b"\0"), 3: (0x40, pack("I", [next_hop]))}
+def networks(numbers, four_byte):
     if four_byte:
-        found[2] = (0x40, segment + pack("I", path))
-    else:
-        found[2] = (0x40, segment + pack("H", [n if n < 65536 else AS_TRANS for n in path]))
-        if max(path) > 65535:
-            found[17] = (0xC0, segment + pack("I", path))
-    if med is not None:
-        found[4] = (0x80, pack("I", [med]))
-    if communities:
-        found[8] = (0xC0, pack("I", communities))
+        return pack("I", numbers)
+    return pack("H", [n if n < 65536 else AS_TRANS for n in numbers])
+
+
+def path_value(path, four_byte, longest):
+    segments = []
+    for kind, numbers in path:
+        joins = kind in (SEQUENCE, CONFED_SEQUENCE) and segments and segments[-1][0] == kind
+        if joins and len(segments[-1][1]) < longest:
+            segments[-1][1].extend(numbers)
+        else:
+            segments.append((kind, list(numbers)))
+    return b"".join(bytes([kind, len(ns)]) + networks(ns, four_byte) for kind, ns in segments)
+
+
+def attributes_of(route, four_byte, longest=255):
+    """Returns the flags and value that each attribute's code should have."""
+    found = {
+        1: (0x40, bytes([route.origin])),
+        3: (0x40, pack("I", [route.next_hop])),
+        2: (0x40, path_value(route.path, four_byte, longest)),
+    }
+    if not four_byte and any(max(numbers) > 65535 for _, numbers in route.path):
+        outside = [hop for hop in route.path if hop[0] in (SET, SEQUENCE)]
+        found[17] = (0xC0, path_value(outside, True, longest))
+    if route.med is not None:
+        found[4] = (0x80, pack("I", [route.med]))
+    if route.local_pref is not None:
+        found[5] = (0x40, pack("I", [route.local_pref]))
+    if route.atomic:
+        found[6] = (0x40, b"")
+    if route.aggregator:
+        network, address = route.aggregator
+        found[7] = (0xC0, networks([network], four_byte) + pack("I", [address]))
+        if not four_byte and network > 65535:
+            found[18] = (0xC0, pack("I", [network, address]))
+    if route.communities:
+        found[8] = (0xC0, pack("I", route.communities))
+    if route.extended:
+        found[16] = (0xC0, pack("Q", route.extended))
+    if route.large:
+        found[32] = (0xC0, pack("I", list(itertools.chain(*route.large))))
+    found.update((code, (flags, value)) for code, flags, value in route.others)
     return found
 
 
 def announcement(route, blocks, four_byte):
-    # The order and the long lengths differ from the program's, and mustn't count as a change.
+    # The order, the long lengths and the short segments differ from the program's, and mustn't
+    # count as a change.
     attributes = b"".join(
         struct.pack("!BBH", flags | 0x10, code, len(value)) + value
-        for code, (flags, value) in attributes_of(route, four_byte).items()
+        for code, (flags, value) in attributes_of(route, four_byte, longest=4).items()
     )
     nlri = b"".join(bytes([n]) + pack("I", [address])[: (n + 7) // 8] for address, n in blocks)
     return message(2, struct.pack("!HH", 0, len(attributes)) + attributes + nlri)
@@ -69,7 +110,7 @@ def read_attributes(data):
     while data:
         start = 4 if data[0] & 0x10 else 3
         end = start + int.from_bytes(data[2:start], "big")
-        assert data[1] not in found and end <= len(data)
+        assert data[1] > max(found, default=-1) and end <= len(data)
         found[data[1]] = (data[0] & ~0x10, data[start:end])
         data = data[end:]
     return found
@@ -88,21 +129,88 @@ def read_updates(stream, limit):
         at += size
 
 
+def dotted(address):
+    return socket.inet_ntoa(pack("I", [address]))
+
+
 def plan_line(route, blocks):
-    path, next_hop, med, communities = route
-    words = [f"{socket.inet_ntoa(pack('I', [address]))}/{n}" for address, n in blocks]
-    words += [f"next-hop=0.0.0.{next_hop}", "path=" + ",".join(map(str, path))]
-    if med is not None:
-        words.append(f"med={med}")
-    if communities:
-        words.append("communities=" + ",".join(f"{c >> 16}:{c & 0xffff}" for c in communities))
+    """Returns the line as `table` should print it."""
+    forms = {SET: "{%s}", SEQUENCE: "%s", CONFED_SEQUENCE: "(%s)", CONFED_SET: "[%s]"}
+    words = [f"{dotted(address)}/{n}" for address, n in blocks]
+    words.append(f"next-hop={dotted(route.next_hop)}")
+    words.append("path=" + ",".join(forms[k] % ",".join(map(str, ns)) for k, ns in route.path))
+    words.append("origin=" + ["igp", "egp", "incomplete"][route.origin])
+    if route.med is not None:
+        words.append(f"med={route.med}")
+    if route.local_pref is not None:
+        words.append(f"local-pref={route.local_pref}")
+    if route.atomic:
+        words.append("atomic-aggregate")
+    if route.aggregator:
+        words.append(f"aggregator={route.aggregator[0]}:{dotted(route.aggregator[1])}")
+    for name, items in [
+        ("communities", [f"{c >> 16}:{c & 0xffff}" for c in route.communities]),
+        ("extended-communities", [f"{c:016x}" for c in route.extended]),
+        ("large-communities", ["%d:%d:%d" % c for c in route.large]),
+        ("others", [f"{code}:{flags:x}:{value.hex()}" for code, flags, value in route.others]),
+    ]:
+        if items:
+            words.append(f"{name}={','.join(items)}")
     return " ".join(words) + "\n"
 
 
-def random_route(rng):
-    path = tuple(rng.randrange(1, 70_000) for _ in range(rng.randint(1, 6)))
-    communities = tuple(sorted(rng.sample(range(1 << 32), rng.randrange(4))))
-    return path, rng.randint(1, 3), rng.choice([None, 0, 10]), communities
+def some(rng, counts, draw):
+    return tuple(sorted({draw() for _ in range(rng.choice(counts))}))
+
+
+def usual_route(rng):
+    path = tuple((SEQUENCE, (rng.randrange(1, 70_000),)) for _ in range(rng.randint(1, 6)))
+    communities = some(rng, range(4), lambda: rng.getrandbits(32))
+    return Route(path, rng.randint(1, 3), rng.choice([None, 0, 10]), communities)
+
+
+def any_route(rng, widest=(1 << 32) - 1):
+    """Draws every kind of attribute and hop, with sizes on both sides of a one-byte length."""
+
+    def word():
+        return rng.choice([0, (1 << 32) - 1, rng.getrandbits(32)])
+
+    def network(top=widest):
+        return min(top, rng.choice([AS_TRANS, 65535, rng.getrandbits(16), 65536, word()]))
+
+    def hops(single, group, count, top):
+        return tuple(
+            (group, some(rng, [1, 3], lambda: network(top)))
+            if count < 9 and rng.random() < 0.3
+            else (single, (network(top),))
+            for _ in range(count)
+        )
+
+    # AS4_PATH can carry a confederation's hops only at the front, with two-byte numbers.
+    path = hops(CONFED_SEQUENCE, CONFED_SET, rng.choice([0, 0, 1, 4]), 65535)
+    top = rng.choice([65535, widest])
+    path += hops(SEQUENCE, SET, rng.choice([0, 1, 2, 5, 8, 63, 64, 255, 256]), top)
+    codes = some(rng, [0, 1, 4], lambda: rng.choice([0, 9, 10, 13, 19, 31, 33, 128, 255]))
+    return Route(
+        path,
+        word(),
+        med=rng.choice([None, word()]),
+        communities=some(rng, [0, 1, 63, 64], lambda: rng.getrandbits(32)),
+        origin=rng.randrange(3),
+        local_pref=rng.choice([None, word()]),
+        atomic=rng.random() < 0.5,
+        aggregator=rng.choice([None, (network(), word())]),
+        extended=some(rng, [0, 1, 3], lambda: rng.getrandbits(64)),
+        large=some(rng, [0, 1, 3], lambda: (word(), word(), word())),
+        others=tuple(
+            (code, rng.choice([0x80, 0xC0, 0xE0]), rng.randbytes(rng.choice([0, 3, 255, 256])))
+            for code in codes
+        ),
+    )
+
+
+def two_byte_route(rng):
+    return any_route(rng, widest=65535)
 
 
 def random_block(rng):
@@ -119,8 +227,8 @@ def groups(table):
             yield route, blocks[at : at + 500]
 
 
-def check(first, second, block_count, route_count):
-    rng = random.Random(block_count)
+def check(first, second, block_count, route_count, random_route):
+    rng = random.Random(f"{first} {second} {block_count}")
     four_byte = first[0] and second[0]
     limit = 65535 if first[1] and second[1] else 4096
     routes = [random_route(rng) for _ in range(route_count)]
@@ -134,25 +242,35 @@ def check(first, second, block_count, route_count):
         file.writelines(announcement(route, blocks, four_byte) for route, blocks in groups(held))
     with open("plan", "w") as file:
         file.writelines(plan_line(route, blocks) for route, blocks in groups(planned))
-    command = [os.environ["PROGRAM"], "diff", "session", "--plan", "plan", "--as4-path", "-o", "-"]
+    command = [os.environ["PROGRAM"], "diff", "session", "--plan", "plan", "-o", "-"]
+    if random_route is not two_byte_route:
+        command.append("--as4-path")
     stream = subprocess.run(command, check=True, stdout=subprocess.PIPE).stdout
 
     for withdrawn, attributes, announced in read_updates(stream, limit):
         for block in withdrawn:
             assert block not in planned
             del held[block]
+        announced = list(announced)
+        for route in {planned[block] for block in announced}:
+            assert attributes == attributes_of(route, four_byte)
         for block in announced:
             assert held.get(block) != planned[block], "an unchanged route was announced"
-            assert attributes == attributes_of(planned[block], four_byte)
             held[block] = planned[block]
     assert held == planned
 
     listed = subprocess.run(command[:1] + ["table", "session", "-"], input=stream, check=True,
                             stdout=subprocess.PIPE).stdout
-    assert listed.count(b"\n") == 1 + len(planned)
+    lines = listed.decode().splitlines(keepends=True)[1:]
+    assert len(lines) == len(planned)
+    for line, block in zip(lines[:5000], sorted(planned)):
+        assert line == plan_line(planned[block], [block]), line
 
 
 # An offer is (four-byte numbers, extended messages).
-check((True, True), (False, False), 20_000, 3)
-check((False, True), (True, True), 100_000, 1)
-check((True, False), (True, True), 1_100_000, 150_000)
+for first, second in itertools.product([(False, True), (True, False), (True, True)], repeat=2):
+    check(first, second, 2000, 300, any_route)
+check((False, False), (True, False), 2000, 300, two_byte_route)
+check((True, True), (False, False), 20_000, 3, usual_route)
+check((False, True), (True, True), 100_000, 1, usual_route)
+check((True, False), (True, True), 1_100_000, 150_000, usual_route)
