@@ -150,6 +150,11 @@ fn read_open(edit body: cursor.Cursor) -> Offer {
 }
 
 fn offer_of(router: Router, capabilities: [Capability]) -> Offer {
+  claim if succeeds {
+    result.four_byte_numbers == capabilities.any(each => each.code == 65)
+      and result.extended_messages == capabilities.any(each => each.code == 6)
+  }
+
   // A side that names no families has just IPv4 unicast.
   var offer = Offer {
     router,

@@ -63,6 +63,11 @@ fn parse_message(verb: Str, rest: [Str]) -> Message {
 }
 
 fn parse_offer(words: [Str]) -> Offer {
+  claim if succeeds {
+    result.four_byte_numbers == words.any(word => word == "four-byte-as")
+      and result.extended_messages == words.any(word => word == "extended-messages")
+  }
+
   var offer = Offer {}
   for word in words {
     match word {

@@ -1,4 +1,5 @@
 // A session: the terms that its two OPENs settle, and the table that its UPDATEs build.
+import ./blocks { Block }
 import ./routes { Table, Update }
 
 // A router's network and BGP identifier.
@@ -47,18 +48,15 @@ pub table Problem | message: Str {
   path_ids        | "the two sides agreed on ADD-PATH, which isn't supported"
 }
 
-pub fn negotiate(first: Offer, second: Offer) -> Terms {
-  claim if succeeds {
-    (result.width == :four) == (first.four_byte_numbers and second.four_byte_numbers)
-  }
+// The terms use each capability just if both sides offered it.
+spec fn were_offered(terms: Terms, first: Offer, second: Offer) -> Bool {
+  (terms.width == :four) == (first.four_byte_numbers and second.four_byte_numbers)
+    and terms.max_message_size
+      == if first.extended_messages and second.extended_messages { 65535 } else { 4096 }
+}
 
-  claim if succeeds {
-    if first.extended_messages and second.extended_messages {
-      result.max_message_size == 65535
-    } else {
-      result.max_message_size == 4096
-    }
-  }
+pub fn negotiate(first: Offer, second: Offer) -> Terms {
+  claim if succeeds { were_offered(result, first, second) }
 
   if first.router is not none and first.router == second.router { fail Problem.same_router }
   if not (first.ipv4_routes and second.ipv4_routes) { fail Problem.no_ipv4 }
@@ -76,16 +74,60 @@ fn has_path_ids(sender: Offer, receiver: Offer) -> Bool {
 
 pub type Stage = new | half_open(Offer) | established(Terms) | closed
 
-pub type Session { pub readonly stage: Stage, pub readonly table: Table }
+pub type Session {
+  pub readonly stage: Stage,
+  pub readonly table: Table,
+  // The OPENs since the last NOTIFICATION.
+  pub readonly opens: ProofOnly<List<Offer>> = proof_only([]),
+}
+  claim match @stage {
+    :new | :closed => @opens.size == 0
+    :half_open(first) => @opens == [first]
+    :established(terms) => @opens.size == 2 and were_offered(terms, @opens[0], @opens[1])
+  }
 
-pub fn Session.new() -> Session { Session { stage: :new, table: Table() } }
+  // No route outlives the terms that it was sent under.
+  claim @stage is :established(_) or @table.is_empty()
+
+pub fn Session.new() -> Session {
+  claim result.opens.size == 0
+
+  Session { stage: :new, table: Table() }
+}
 
 pub fn Session.receive(edit self, message: Message) {
+  claim if fails { identical(self, old self) }
+  claim if succeeds {
+    match message {
+      :open(offer) => @opens == old @opens + [offer]
+      :notification => @opens.size == 0
+      :update(_) | :other => @opens == old @opens and @stage == old @stage
+    }
+  }
+
+  claim if succeeds {
+    every block: Block {
+      held = (old @table).get(block)
+      @table.get(block) == match message {
+        :update(update) => routes.after_update(held, update, block)
+        :notification => none
+        :open(_) | :other => held
+      }
+    }
+  }
+
+  // An UPDATE is taken just when both sides have sent their OPENs.
+  claim if message is :update(_) { succeeds == (old @opens.size == 2) }
+
   match message {
-    :open(offer) => @stage = match @stage {
-      :new | :closed => :half_open(offer)
-      :half_open(first) => :established(negotiate(first, offer))
-      :established(_) => fail Problem.extra_open
+    :open(offer) => {
+      @stage = match @stage {
+        :new | :closed => :half_open(offer)
+        :half_open(first) => :established(negotiate(first, offer))
+        :established(_) => fail Problem.extra_open
+      }
+
+      @opens = proof_only(@opens + [offer])
     }
     :update(update) => {
       if @stage is not :established(_) { fail Problem.early_update }
@@ -93,6 +135,7 @@ pub fn Session.receive(edit self, message: Message) {
     }
     :notification => {
       @stage = :closed
+      @opens = proof_only([])
       @table.clear()
     }
     :other => {}
@@ -101,6 +144,11 @@ pub fn Session.receive(edit self, message: Message) {
 
 // Fails unless the session is up.
 pub fn Session.terms(self) -> Terms {
+  claim succeeds == (@opens.size == 2)
+  claim if succeeds {
+    @stage == :established(result) and were_offered(result, @opens[0], @opens[1])
+  }
+
   match @stage {
     :established(terms) => terms
     :new | :half_open(_) => fail Problem.not_opened
