@@ -11,6 +11,20 @@ import ./route_text
 import ./routes { Table }
 import ./sessions { Session, Terms }
 
+// Nothing is saved or printed once a reader has found damage.
+spec fn is_undamaged() -> Bool {
+  decode.play never failed
+    and route_text.play never failed
+    and route_text.parse_table never failed
+    and io.Reader.read_all never failed
+}
+
+claim before io.with_stdout(_) { is_undamaged() }
+claim before io.save_or_print(_, _) { is_undamaged() }
+claim never uses files except [files.read, save]
+claim never uses save except [diff]
+claim never uses Stdout except [io.with_stdout, save, cli.read, cli.report]
+
 // Shows what a BGP neighbor has been told, and what it must be told to reach a planned table.
 data Options { command: Command }
 
@@ -88,6 +102,33 @@ fn check_files(inputs: [cli.FileOrDash], out: Path?) {
 }
 
 fn diff(files: SessionFiles, options: Diff) {
+  // The messages go from the session that was read to the plan that was read, on its terms.
+  claim before repack.messages(from, to, sent_terms, allows_as4_path) {
+    last read_session returned (opened, _)
+      and identical(from, opened.table)
+      and opened.stage == :established(sent_terms)
+      and last read_plan returned plan
+      and identical(to, plan)
+      and allows_as4_path == options.as4_path
+  }
+
+  claim before repack.checked_bytes(checked, start, goal) {
+    last repack.messages(_, to, _, _) returned chosen
+      and identical(checked, chosen)
+      and identical(goal, to)
+      and last read_session returned (opened, _)
+      and identical(start, opened)
+  }
+
+  // Only what was checked is saved or listed.
+  claim before save(_, saved) {
+    last repack.checked_bytes returned checked and saved == checked
+  }
+
+  claim before list(listed) {
+    last repack.checked_bytes(checked, _, _) returned _ and identical(listed, checked)
+  }
+
   check_files(files + [options.plan], options.out?.path())
   (session, terms) = read_session(files)
   planned = read_plan(options.plan)
@@ -96,14 +137,12 @@ fn diff(files: SessionFiles, options: Diff) {
   }
 
   stream = repack.checked_bytes(drafts, session, planned)
-  if options.out is some(out) {
-    io.save_or_print(out.path(), add => add(stream))
-  } else {
-    list(drafts)
-  }
+  if options.out is some(out) { save(out, stream) } else { list(drafts) }
 
   io.print_error("{summary(drafts, planned, stream.size)}; {terms}")
 }
+
+fn save(out: cli.FileOrDash, stream: [u8]) { io.save_or_print(out.path(), add => add(stream)) }
 
 fn list(drafts: [Draft]) {
   io.with_stdout(

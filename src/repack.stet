@@ -216,11 +216,18 @@ fn add_withdrawals(edit drafts: List<Draft>, withdrawn: [Block], terms: Terms) {
   }
 }
 
-// Returns the messages' bytes. The encoder isn't proved, so this first replays them to the session,
-// and panics unless they bring it to the planned table.
+// Returns the messages' bytes. It first replays them to the session, and panics unless they bring
+// it to the planned table.
 pub fn checked_bytes(drafts: [Draft], take session: Session, planned: Table) -> List<u8> {
+  claim table_after(old session, result) == planned
+
   stream = drafts.flat_map(draft => draft.bytes())
-  decode.play(edit session, stream) catch e { panic("the output can't be read back: {e}") }
-  if session.table != planned { panic("the output doesn't lead to the planned table") }
+  reached = table_after(session, stream) catch e { panic("the output can't be read back: {e}") }
+  if reached != planned { panic("the output doesn't lead to the planned table") }
   stream
+}
+
+fn table_after(take session: Session, stream: [u8]) -> Table {
+  decode.play(edit session, stream)
+  session.table
 }

@@ -1,3 +1,6 @@
+import runtime
+import sim
+import tasks
 import ./attributes { Attributes }
 import ./route_text { parse_table }
 
@@ -117,4 +120,27 @@ test "a confederation's hops that AS4_PATH would lose are refused" {
     obstacle: :confederation,
     ..,
   }
+}
+
+test "bytes that don't lead to the plan, or can't be read back, stop the run" {
+  sim.allow_panics(1)
+  var session = Session()
+  route_text.play(edit session, "open\nopen\nannounce 9.0.0.0/8 next-hop=1.1.1.1 path=1")
+  planned = parse_table("10.0.0.0/8 next-hop=1.1.1.1 path=1")
+  right = messages(session.table, planned, two_byte, false)
+  expect checked_bytes(right, session, planned) == right[0].bytes()
+
+  other_plan = parse_table("10.0.0.0/8 next-hop=1.1.1.1 path=1 med=0")
+  (wrong, reason) = each(
+    (List<Draft>(), "doesn't lead to"),
+    (messages(Table(), planned, two_byte, false), "doesn't lead to"),
+    (messages(session.table, other_plan, two_byte, false), "doesn't lead to"),
+    (messages(session.table, planned, standard, false), "can't be read back"),
+  )
+  _ = tasks.isolated(() => checked_bytes(wrong, session, planned)) catch _ {
+    expect runtime.last_stop() is some(stop) and stop.message.contains(reason)
+    return
+  }
+
+  expect false
 }
