@@ -4,6 +4,7 @@ import ./decode
 import ./encode_attributes
 import ./routes { Announcement, Shared, Update }
 import ./sessions { Terms }
+import ./wire
 
 // The header, and the lengths of the withdrawals and of the attributes.
 const fixed_size = decode.header_size + 2 + 2
@@ -57,6 +58,7 @@ pub fn Draft.size(self) -> Int { @terms.max_message_size - @room }
 
 pub fn Draft.bytes(self) -> List<u8> {
   claim result.size == @size() and result.size <= @terms.max_message_size
+  claim result == wire.update(@withdrawn, @attribute_bytes, @announced)
 
   var out = List<u8>()
   out.extend(decode.marker)
@@ -72,8 +74,11 @@ pub fn Draft.bytes(self) -> List<u8> {
 
 fn put_blocks(edit out: List<u8>, blocks: [Block]) {
   claim out.size == old out.size + size_of(blocks)
+  claim out == old out + wire.prefixes(blocks)
 
-  for block in blocks {
+  for at, block in blocks {
+    invariant out == old out + wire.prefixes(blocks[..at])
+
     out.push(block.length)
     out.extend(block.address.be_bytes()[..block.wire_size() - 1])
   }
