@@ -1,8 +1,9 @@
 // Writes a route's attributes, in order of their codes and with the shortest lengths.
 import ./as4
-import ./attributes { Aggregator, Attributes, Hop, Known, Opaque, max_segment_size }
+import ./attributes { Aggregator, Attributes, Hop, Known, LargeCommunity, Opaque, max_segment_size }
 import ./decode { SegmentType }
 import ./sessions { Width }
+import ./wire
 
 // Returns none if one attribute is too long for any message.
 pub fn bytes(route: Attributes, width: Width) -> List<u8>? {
@@ -23,20 +24,17 @@ pub fn bytes(route: Attributes, width: Width) -> List<u8>? {
 }
 
 fn listed(route: Attributes, width: Width) -> List<Opaque> {
-  extras = if width == :two { as4.extras(route) } else { as4.Extras {} }
   known = Known.all.filter_map(known => {
-    Opaque {
-      code: known.code,
-      flags: known.flags,
-      value: try value_of(known, route, extras, width),
-    }
+    Opaque { code: known.code, flags: known.flags, value: try value_of(known, route, width) }
   })
 
   known + route.others.items
 }
 
 // Returns none if the attribute isn't sent.
-fn value_of(known: Known, route: Attributes, extras: as4.Extras, width: Width) -> List<u8>? {
+fn value_of(known: Known, route: Attributes, width: Width) -> List<u8>? {
+  claim result == wire.value(route, width, known.code)
+
   match known {
     :origin => [u8(Int(route.origin))]
     :as_path => path_bytes(route.path, width)
@@ -46,22 +44,39 @@ fn value_of(known: Known, route: Attributes, extras: as4.Extras, width: Width) -
     :atomic_aggregate => if route.atomic_aggregate { [] } else { none }
     :aggregator => aggregator_bytes(try route.aggregator, width)
     :communities => unless_empty(words(route.communities.items))
-    :extended_communities =>
-      unless_empty(route.extended_communities.items.flat_map(each => copy each.be_bytes()[..]))
-    :large_communities => unless_empty(route.large_communities.items.flat_map(c => words([
-      c.network,
-      c.first,
-      c.second,
-    ])))
-    :as4_path => path_bytes(try extras.path, :four)
-    :as4_aggregator => aggregator_bytes(try extras.aggregator, :four)
+    :extended_communities => unless_empty(extended_bytes(route.extended_communities.items))
+    :large_communities => unless_empty(large_bytes(route.large_communities.items))
+    :as4_path | :as4_aggregator if width == :four => none
+    :as4_path => path_bytes(try as4.extras(route).path, :four)
+    :as4_aggregator => aggregator_bytes(try as4.extras(route).aggregator, :four)
     :mp_reach_nlri | :mp_unreach_nlri => none
   }
 }
 
 fn words(numbers: [u32]) -> List<u8> {
+  claim result == numbers.flat_map(wire.word)
+
   var out = List<u8>()
   for number in numbers { out.put_be32(number) }
+  out
+}
+
+fn extended_bytes(communities: [u64]) -> List<u8> {
+  claim result == communities.flat_map(wire.extended_community)
+
+  var out = List<u8>()
+  for each in communities { out.put_be64(each) }
+  out
+}
+
+fn large_bytes(communities: [LargeCommunity]) -> List<u8> {
+  claim result == communities.flat_map(wire.large_community)
+
+  var out = List<u8>()
+  for each in communities {
+    for number in [each.network, each.first, each.second] { out.put_be32(number) }
+  }
+
   out
 }
 
@@ -71,6 +86,7 @@ fn unless_empty(take value: List<u8>) -> List<u8>? {
 
 fn put_network(edit out: List<u8>, number: u32, width: Width) {
   claim out.size == old out.size + width.bytes
+  claim out == old out + wire.network(number, width)
 
   match width {
     :two => out.put_be16(u16.of(number) else as4.stand_in)
@@ -79,6 +95,8 @@ fn put_network(edit out: List<u8>, number: u32, width: Width) {
 }
 
 fn aggregator_bytes(aggregator: Aggregator, width: Width) -> List<u8> {
+  claim result == wire.aggregator(aggregator, width)
+
   var out = List<u8>()
   put_network(edit out, aggregator.network, width)
   out.put_be32(aggregator.address)
@@ -86,19 +104,38 @@ fn aggregator_bytes(aggregator: Aggregator, width: Width) -> List<u8> {
 }
 
 fn path_bytes(path: [Hop], width: Width) -> List<u8> {
-  var out = List<u8>()
-  for run in path.chunks_by(segment_type) {
-    kind = segment_type(run[0])
-    hops_per_segment = if kind is :set | :confederation_set { 1 } else { max_segment_size }
-    for hops in run.chunks(hops_per_segment) {
-      numbers = hops.flat_map(hop => hop.networks())
-      count = u8.of(numbers.size) else panic("a segment has one set, or at most 255 single hops")
-      out.extend([kind.code, count])
-      for number in numbers { put_network(edit out, number, width) }
-    }
+  claim result == wire.path(path, width)
+
+  var out = List<u8>(), rest = path
+  while not rest.is_empty() {
+    invariant out + wire.path(rest, width) == wire.path(path, width)
+
+    size = segment_size(rest)
+    numbers = rest[..size].flat_map(hop => hop.networks())
+    count = u8.of(numbers.size) else panic("a segment has one set, or at most 255 single hops")
+    out.extend([segment_type(rest[0]).code, count])
+    put_networks(edit out, numbers, width)
+    rest = rest[size..]
   }
 
   out
+}
+
+fn put_networks(edit out: List<u8>, numbers: [u32], width: Width) {
+  claim out == old out + wire.networks(numbers, width)
+
+  for number in numbers { put_network(edit out, number, width) }
+}
+
+// Returns how many of the hops go in the next segment.
+fn segment_size(hops: [Hop]) -> Size {
+  require hops.size > 0
+  claim result == wire.segment_size(hops)
+
+  kind = segment_type(hops[0])
+  if kind is :set | :confederation_set { return 1 }
+  most = hops.first_items(max_segment_size)
+  most.find_where(hop => segment_type(hop) != kind) else most.size
 }
 
 fn segment_type(hop: Hop) -> SegmentType {

@@ -1,6 +1,8 @@
 // The bytes of an UPDATE, as the RFCs give them. Only claims use this. It spells out its own codes,
 // flags and sizes, so that a slip in the encoder's tables can't change both.
+import ./attributes { Aggregator, Attributes, Hop, LargeCommunity }
 import ./blocks { Block }
+import ./sessions { Width }
 
 // RFC 4271, 4.1 and 4.3.
 pub spec fn update(withdrawn: [Block], attributes: [u8], announced: [Block]) -> [u8] {
@@ -14,4 +16,108 @@ pub spec fn prefixes(blocks: [Block]) -> [u8] { blocks.flat_map(prefix) }
 
 pub spec fn prefix(block: Block) -> List<u8> {
   [block.length] + big_endian_bytes(block.address, 4)[..(block.length + 7) / 8]
+}
+
+// ## Attributes
+
+// The flags of an attribute that has a name in a plan, or that stands beside one.
+pub spec fn flags(code: Int) -> u8 {
+  match code {
+    1 | 2 | 3 | 5 | 6 => 0x40
+    4 => 0x80
+    else => 0xc0
+  }
+}
+
+// Returns that attribute's value, or none if the route doesn't send it. The codes above 7 are from
+// RFCs 1997, 4360, 6793 and 8092.
+pub spec fn value(route: Attributes, width: Width, code: Int) -> List<u8>? {
+  match code {
+    1 => match route.origin {
+      :igp => [0]
+      :egp => [1]
+      :incomplete => [2]
+    }
+    2 => path(route.path, width)
+    3 => word(route.next_hop)
+    4 if route.med is some(med) => word(med)
+    5 if route.local_pref is some(preference) => word(preference)
+    6 if route.atomic_aggregate => []
+    7 if route.aggregator is some(by) => aggregator(by, width)
+    8 if route.communities.items.size > 0 => route.communities.items.flat_map(word)
+    16 if route.extended_communities.items.size > 0 =>
+      route.extended_communities.items.flat_map(extended_community)
+    17 if width == :two and route.path.any(has_wide) =>
+      path(route.path.filter(hop => segment_type(hop) <= 2), :four)
+    18 if width == :two and route.aggregator is some(by) and by.network > 65535 =>
+      aggregator(by, :four)
+    32 if route.large_communities.items.size > 0 =>
+      route.large_communities.items.flat_map(large_community)
+    else => none
+  }
+}
+
+pub spec fn word(number: u32) -> List<u8> { big_endian_bytes(number, 4) }
+
+pub spec fn extended_community(number: u64) -> List<u8> { big_endian_bytes(Int(number), 8) }
+
+pub spec fn large_community(community: LargeCommunity) -> List<u8> {
+  word(community.network) + word(community.first) + word(community.second)
+}
+
+pub spec fn network(number: u32, width: Width) -> List<u8> {
+  match width {
+    :two => big_endian_bytes(if number <= 65535 { number } else { 23456 }, 2)
+    :four => word(number)
+  }
+}
+
+pub spec fn aggregator(by: Aggregator, width: Width) -> List<u8> {
+  network(by.network, width) + word(by.address)
+}
+
+// ## Paths
+
+// RFC 4271, 4.3, and RFC 5065.
+pub spec fn segment_type(hop: Hop) -> u8 {
+  match hop {
+    :set(_) => 1
+    :network(_) => 2
+    :confederation_network(_) => 3
+    :confederation_set(_) => 4
+  }
+}
+
+pub spec fn members(hop: Hop) -> List<u32> {
+  match hop {
+    :network(number) | :confederation_network(number) => [number]
+    :set(set) | :confederation_set(set) => set.items
+  }
+}
+
+pub spec fn has_wide(hop: Hop) -> Bool { members(hop).any(number => number > 65535) }
+
+// How many hops go in the first segment: one set, or as many single hops of one type as fit.
+pub spec fn segment_size(hops: [Hop]) -> Int {
+  require hops.size > 0
+  claim 1 <= result <= min(hops.size, 255)
+
+  kind = segment_type(hops[0])
+  if kind == 1 or kind == 4 { return 1 }
+  min(hops.find_where(hop => segment_type(hop) != kind) else hops.size, 255)
+}
+
+pub spec fn networks(numbers: [u32], width: Width) -> List<u8> {
+  numbers.flat_map(number => network(number, width))
+}
+
+pub spec fn path(hops: [Hop], width: Width) -> List<u8> {
+  decreases hops.size
+
+  if hops.size == 0 { return [] }
+  numbers = hops[..segment_size(hops)].flat_map(members)
+  [segment_type(hops[0])]
+    + big_endian_bytes(numbers.size, 1)
+    + networks(numbers, width)
+    + path(hops[segment_size(hops)..], width)
 }
