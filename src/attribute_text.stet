@@ -1,7 +1,7 @@
 // Attributes as words, such as `next-hop=192.0.2.1 path=64500,64501 med=10`.
 import codec
 import ./attributes {
-  Aggregator, Attributes, Hop, LargeCommunity, Members, NetworkSet, Opaque, Origin,
+  Aggregator, Attributes, Hop, LargeCommunity, Members, NetworkSet, Opaque, Origin, Others,
 }
 import ./blocks { address_text, parse_address }
 
@@ -126,11 +126,7 @@ fn parse_large(text: Str) -> LargeCommunity? {
   }
 }
 
-fn parse_others(text: Str) -> Members<Opaque>? {
-  others = try parse_members(text, parse_opaque)
-  has_repeat = others.items.chunks_by(other => other.code).any(run => run.size > 1)
-  if has_repeat { none } else { others }
-}
+fn parse_others(text: Str) -> Others? { Others.of(try parse_members(text, parse_opaque)) }
 
 fn parse_opaque(text: Str) -> Opaque? {
   [code, flags, value] = text.split(':').list() else return none

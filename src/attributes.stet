@@ -12,7 +12,7 @@ pub data Attributes {
   communities: Members<u32> = Members.empty(),
   extended_communities: Members<u64> = Members.empty(),
   large_communities: Members<LargeCommunity> = Members.empty(),
-  others: Members<Opaque> = Members.empty(),
+  others: Others = Members.empty(),
 }
 
 // Every network number in the path and the aggregator fits in two bytes.
@@ -57,6 +57,12 @@ LargeCommunity is Ordered
 pub data Opaque { code: u8, flags: u8, value: List<u8> }
 
 Opaque is Ordered
+
+// A message can't have two attributes with one code, so these differ from each other and from the
+// known ones.
+pub type Others = Members<Opaque>
+  where it.items.all(other => Known.with_code(other.code) is none)
+    and every i in 1..it.items.size { it.items[i - 1].code < it.items[i].code }
 
 pub const optional_flag: u8 = 0x80
 pub const transitive_flag: u8 = 0x40

@@ -5,7 +5,7 @@ part decode_update
 import cursor
 import ./as4
 import ./attributes {
-  Aggregator, Attributes, Hop, Known, LargeCommunity, Members, NetworkSet, Opaque, Origin,
+  Aggregator, Attributes, Hop, Known, LargeCommunity, Members, NetworkSet, Opaque, Origin, Others,
   optional_flag, partial_flag, transitive_flag,
 }
 import ./blocks { Block, Length }

@@ -56,7 +56,7 @@ fn read_attributes(bytes: [u8], width: Width) -> Found {
     }
   }
 
-  found.route.others = Members.of(found.others)
+  found.route.others = Others.of(Members.of(found.others)) else panic("each code was checked")
   as4.restore(edit found.route, found.extras)
   found
 }

@@ -19,6 +19,12 @@ pub type Draft {
 }
   claim fixed_size + size_of(@withdrawn) + @attribute_bytes.size + size_of(@announced) + @room
     == @terms.max_message_size
+  claim @attribute_bytes == attribute_section(@attributes, @terms)
+  claim @attributes is not none or @announced.is_empty()
+
+spec fn attribute_section(attributes: Shared?, terms: Terms) -> [u8] {
+  if attributes is some(route) { wire.attributes(route.value, terms.width) } else { [] }
+}
 
 pub fn size_of(blocks: [Block]) -> Int { blocks.sum(block => block.wire_size()) }
 
@@ -58,7 +64,7 @@ pub fn Draft.size(self) -> Int { @terms.max_message_size - @room }
 
 pub fn Draft.bytes(self) -> List<u8> {
   claim result.size == @size() and result.size <= @terms.max_message_size
-  claim result == wire.update(@withdrawn, @attribute_bytes, @announced)
+  claim result == wire.update(@withdrawn, attribute_section(@attributes, @terms), @announced)
 
   var out = List<u8>()
   out.extend(decode.marker)

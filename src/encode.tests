@@ -1,6 +1,6 @@
 import ./as4
 import ./attribute_text
-import ./attributes { Attributes, Hop, Members, Opaque }
+import ./attributes { Attributes, Hop, Members, Opaque, Others }
 import ./samples { hex, update }
 import ./sessions { Session, Width }
 
@@ -54,11 +54,14 @@ test "a two-byte session gets stand-ins, with the real numbers beside them" {
   )
 }
 
-test "any attributes read back, on a session of either width" (attributes: Attributes) {
+test "any attributes read back, on a session of either width" (
+  attributes: Attributes,
+  drawn: List<Opaque>,
+) {
   // Those that couldn't have been read from a session or a plan are left out.
-  var others = attributes.others.items.filter_map(a => Opaque.checked(a.code, a.flags, a.value))
+  var others = drawn.sorted().filter_map(a => Opaque.checked(a.code, a.flags, a.value))
   others.dedup_by(other => other.code)
-  shared = Frozen.of(Attributes { ..attributes, others: Members.of(others) })
+  shared = Frozen.of(Attributes { ..attributes, others: Others(Members.of(others)) })
   expect received(shared, :four) == shared
   expect (received(shared, :two) == shared) == as4.can_carry(shared.path)
   expect route(attribute_text.print(shared.value)) == shared

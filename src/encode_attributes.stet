@@ -1,14 +1,24 @@
 // Writes a route's attributes, in order of their codes and with the shortest lengths.
+part proofs/encode_attributes
+
 import ./as4
-import ./attributes { Aggregator, Attributes, Hop, Known, LargeCommunity, Opaque, max_segment_size }
+import ./attributes {
+  Aggregator, Attributes, Hop, Known, LargeCommunity, Opaque, Others, max_segment_size,
+}
 import ./decode { SegmentType }
 import ./sessions { Width }
 import ./wire
 
 // Returns none if one attribute is too long for any message.
 pub fn bytes(route: Attributes, width: Width) -> List<u8>? {
+  claim if result is some(out) { out == wire.attributes(route, width) }
+  claim if result is none { wire.attributes(route, width).size > 65535 }
+
+  all = listed(route, width)
   var out = List<u8>()
-  for attribute in listed(route, width).sorted_by(attribute => attribute.code) {
+  for at, attribute in all {
+    invariant out == all[..at].flat_map(wire.unnamed)
+
     size = try u16.of(attribute.value.size)
     if u8.of(size) is some(short) {
       out.extend([attribute.flags, attribute.code, short])
@@ -23,12 +33,47 @@ pub fn bytes(route: Attributes, width: Width) -> List<u8>? {
   out
 }
 
+// Returns the attributes to send, in order of their codes.
 fn listed(route: Attributes, width: Width) -> List<Opaque> {
-  known = Known.all.filter_map(known => {
-    Opaque { code: known.code, flags: known.flags, value: try value_of(known, route, width) }
-  })
+  claim result.all_distinct(each => each.code)
+  claim result.flat_map(wire.unnamed) == wire.attributes(route, width)
 
-  known + route.others.items
+  var all = named(route, width)
+  proof codes_differ(all, route.others)
+  all.extend(route.others.items)
+  spec unsorted = all
+  all.sort_by(attribute => attribute.code)
+  proof sorts_by_code(all, unsorted)
+  prove every code in 0..256 {
+    wire.with_code(unsorted, code)
+      == wire.named(route, width, code) + wire.with_code(route.others.items, code)
+  }
+
+  all
+}
+
+fn named(route: Attributes, width: Width) -> List<Opaque> {
+  claim every code in 0..256 {
+    wire.with_code(result, code) == wire.named(route, width, code)
+  }
+
+  var found = List<Opaque>()
+  for at, known in Known.all {
+    invariant every each in found { Known.all[..at].any(done => done.code == each.code) }
+    invariant every code in 0..256 {
+      wire.with_code(found, code)
+        == if Known.all[..at].any(done => done.code == code) {
+          wire.named(route, width, code)
+        } else {
+          []
+        }
+    }
+
+    value = value_of(known, route, width) else continue
+    found.push(Opaque { code: known.code, flags: known.flags, value })
+  }
+
+  found
 }
 
 // Returns none if the attribute isn't sent.

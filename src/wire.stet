@@ -1,6 +1,6 @@
 // The bytes of an UPDATE, as the RFCs give them. Only claims use this. It spells out its own codes,
 // flags and sizes, so that a slip in the encoder's tables can't change both.
-import ./attributes { Aggregator, Attributes, Hop, LargeCommunity }
+import ./attributes { Aggregator, Attributes, Hop, LargeCommunity, Opaque }
 import ./blocks { Block }
 import ./sessions { Width }
 
@@ -19,6 +19,34 @@ pub spec fn prefix(block: Block) -> List<u8> {
 }
 
 // ## Attributes
+
+// All of a route's attributes, in order of their codes.
+pub spec fn attributes(route: Attributes, width: Width) -> List<u8> {
+  range_list(0, 256).flat_map(code => {
+    named(route, width, code) + with_code(route.others.items, code)
+  })
+}
+
+pub spec fn named(route: Attributes, width: Width, code: Int) -> List<u8> {
+  if value(route, width, code) is some(bytes) { attribute(flags(code), code, bytes) } else { [] }
+}
+
+pub spec fn with_code(others: [Opaque], code: Int) -> List<u8> {
+  others.filter(other => other.code == code).flat_map(unnamed)
+}
+
+pub spec fn unnamed(other: Opaque) -> List<u8> { attribute(other.flags, other.code, other.value) }
+
+// A value of over 255 bytes has the Extended Length flag, and a length of two bytes.
+pub spec fn attribute(bits: u8, code: Int, bytes: [u8]) -> List<u8> {
+  require 0 <= code <= 255
+
+  if bytes.size <= 255 {
+    [bits, u8(code), u8(bytes.size)] + bytes
+  } else {
+    [bits | 0x10, u8(code)] + counted(bytes)
+  }
+}
 
 // The flags of an attribute that has a name in a plan, or that stands beside one.
 pub spec fn flags(code: Int) -> u8 {
