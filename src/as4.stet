@@ -1,6 +1,7 @@
 // Four-byte network numbers on a two-byte session (RFC 6793). A stand-in takes each one's place,
 // and the real ones go in two attributes of their own, AS4_PATH and AS4_AGGREGATOR.
 import ./attributes { Aggregator, Attributes, Hop }
+import ./wire
 
 // AS_TRANS.
 pub const stand_in: u16 = 23456
@@ -38,6 +39,8 @@ pub fn extras(route: Attributes) -> Extras {
 // Returns true if a neighbor can put the path together again. AS4_PATH can't hold a confederation's
 // hops, so they survive only at the front, and only with two-byte numbers.
 pub fn can_carry(path: [Hop]) -> Bool {
+  claim result == wire.survives_as4_path(path)
+
   front = path.find_where(hop => not is_internal(hop)) else path.size
   not path.any(has_wide) or not (path[..front].any(has_wide) or path[front..].any(is_internal))
 }

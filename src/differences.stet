@@ -13,6 +13,10 @@ pub spec fn is_planned(group: Announcement, planned: Table) -> Bool {
   every block in group.blocks { planned.get(block) == group.attributes }
 }
 
+proof fn is_in_a_group(groups: [Announcement], block: Block) {
+  claim (times_announced(groups, block) > 0) == any group in groups { group.blocks.has(block) }
+}
+
 pub fn between(current: Table, planned: Table) -> Difference {
   claim every block: Block {
     times_in(result.withdrawn, block)
@@ -24,10 +28,22 @@ pub fn between(current: Table, planned: Table) -> Difference {
     times_announced(result.groups, block) == if is_changed { 1 } else { 0 }
   }
 
-  claim every group in result.groups { is_planned(group, planned) }
+  claim every block: Block {
+    (planned.has(block) and current.get(block) != planned.get(block))
+      == any group in result.groups { group.blocks.has(block) }
+  }
+
+  claim every group in result.groups { is_planned(group, planned) and group.blocks.size > 0 }
 
   withdrawn = not_in(current, planned).filter(block => not planned.has(block))
-  Difference { withdrawn, groups: grouped(not_in(planned, current), planned) }
+  groups = grouped(not_in(planned, current), planned)
+  prove every block: Block {
+    (times_announced(groups, block) > 0) == any group in groups { group.blocks.has(block) }
+  } by {
+    is_in_a_group(groups, block)
+  }
+
+  Difference { withdrawn, groups }
 }
 
 // Returns the blocks whose routes the other table lacks, or has with other attributes.
@@ -54,7 +70,7 @@ fn not_in(table: Table, other: Table) -> List<Block> {
 fn grouped(changed: [Block], planned: Table) -> List<Announcement> {
   proved require every block in changed { planned.has(block) }
   claim every block: Block { times_announced(result, block) == times_in(changed, block) }
-  claim every group in result { is_planned(group, planned) }
+  claim every group in result { is_planned(group, planned) and group.blocks.size > 0 }
 
   var groups = List<Announcement>(), positions = Map<routes.Shared, Size>()
   for at, block in changed {

@@ -35,6 +35,9 @@ pub fn Draft.new(terms: Terms) -> Draft {
 
 // Returns none if the attributes alone are over the limit.
 pub fn Draft.announcing(attributes: Shared, terms: Terms) -> Draft? {
+  spec spare = terms.max_message_size - 23 - wire.attributes(attributes.value, terms.width).size
+  claim if result is some(draft) { draft.room == spare } else { spare < 0 }
+
   attribute_bytes = try encode_attributes.bytes(attributes.value, terms.width)
   room = try Size.of(terms.max_message_size - fixed_size - attribute_bytes.size)
   Draft { terms, attributes, attribute_bytes, room }

@@ -11,6 +11,10 @@ pub spec fn Pool.times(self, block: Block) -> Int {
   times_in(@by_size[block.wire_size() - 1], block)
 }
 
+pub spec fn Pool.size(self) -> Int {
+  @by_size[0].size + @by_size[1].size + @by_size[2].size + @by_size[3].size + @by_size[4].size
+}
+
 pub fn Pool.new(blocks: [Block]) -> Pool {
   claim every block: Block { result.times(block) == times_in(blocks, block) }
 
@@ -21,9 +25,7 @@ pub fn Pool.new(blocks: [Block]) -> Pool {
 }
 
 pub fn Pool.is_empty(self) -> Bool {
-  claim if result {
-    every block: Block { @times(block) == 0 }
-  }
+  claim result == every block: Block { @times(block) == 0 }
 
   @by_size.all(waiting => waiting.is_empty())
 }
@@ -37,10 +39,22 @@ pub fn Pool.take_fitting(edit self, room: Size) -> List<Block> {
 
   claim every block in result { (old self).times(block) > 0 }
   claim result.sum(block => block.wire_size()) <= room
+  claim every block: Block {
+    if @times(block) > 0 {
+      result.sum(each => each.wire_size()) + block.wire_size() > room
+    }
+  }
+
+  claim every block: Block {
+    if (old self).times(block) > 0 and block.wire_size() <= room { result.size > 0 }
+  }
+
+  claim (old self).size() == @size() + result.size
 
   var taken = List<Block>(), left = room
   for index in reverse 0..5 {
     invariant taken.sum(block => block.wire_size()) + left == room and left >= 0
+    invariant every done in index..5 { @by_size[done].is_empty() or left <= done }
 
     while left > index {
       invariant every block: Block {
@@ -48,6 +62,7 @@ pub fn Pool.take_fitting(edit self, room: Size) -> List<Block> {
       }
 
       invariant taken.sum(block => block.wire_size()) + left == room and left >= 0
+      invariant every done in index + 1..5 { @by_size[done].is_empty() or left <= done }
 
       taken.push(@by_size[index].pop() else break)
       left -= index + 1

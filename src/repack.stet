@@ -8,6 +8,7 @@ import ./encode { Draft }
 import ./pools { Pool }
 import ./routes { Announcement, Shared, Table }
 import ./sessions { Session, Terms }
+import ./wire
 
 pub table Obstacle | message: Str {
   too_large        | "its attributes leave no room for it in a message"
@@ -20,6 +21,23 @@ pub data Unsendable { block: Block, obstacle: Obstacle }
 
 Unsendable is Shown {
   fn text(self) -> Text { "can't announce {@block}: {@obstacle.message}" }
+}
+
+// The session may be told the route's network numbers.
+spec fn has_usable_numbers(route: Shared, terms: Terms, allows_as4_path: Bool) -> Bool {
+  terms.width == :four
+    or has_two_byte_numbers(route.value)
+    or (allows_as4_path and wire.survives_as4_path(route.path))
+}
+
+// A message that announced just this block would be within the limit.
+spec fn fits_alone(block: Block, route: Shared, terms: Terms) -> Bool {
+  23 + wire.attributes(route.value, terms.width).size + 1 + (block.length + 7) / 8
+    <= terms.max_message_size
+}
+
+spec fn can_send(block: Block, route: Shared, terms: Terms, allows_as4_path: Bool) -> Bool {
+  has_usable_numbers(route, terms, allows_as4_path) and fits_alone(block, route, terms)
 }
 
 // How many times the messages announce or withdraw a block.
@@ -66,6 +84,14 @@ pub fn messages(
   terms: Terms,
   allows_as4_path: Bool,
 ) -> List<Draft> {
+  // A plan is accepted just if each route that has changed can be sent.
+  claim succeeds == every block, route in planned {
+    current.get(block) == route or can_send(block, route, terms, allows_as4_path)
+  }
+
+  claim never panics
+  claim terminates
+
   // Replaying the messages gives exactly the planned table.
   claim if succeeds {
     every block: Block {
@@ -100,6 +126,11 @@ pub fn messages(
 }
 
 fn announce_all(groups: [Announcement], terms: Terms, allows_as4_path: Bool) -> List<Draft> {
+  proved require every group in groups { group.blocks.size > 0 }
+  claim succeeds == every group in groups {
+    every block in group.blocks { can_send(block, group.attributes, terms, allows_as4_path) }
+  }
+
   claim if succeeds {
     every block: Block { mentions(result, block) == times_announced(groups, block) }
   }
@@ -131,12 +162,16 @@ fn first_unsendable(group: [Block], obstacle: Obstacle) -> Unsendable {
 }
 
 fn number_obstacle(attributes: Shared, terms: Terms, allows_as4_path: Bool) -> Obstacle? {
+  claim (result is none) == has_usable_numbers(attributes, terms, allows_as4_path)
+
   if terms.width == :four or not as4.is_needed(attributes.value) { return none }
   if not allows_as4_path { return :wide_number }
   if as4.can_carry(attributes.path) { none } else { :confederation }
 }
 
 fn announcements(attributes: Shared, group: [Block], terms: Terms) -> List<Draft> {
+  proved require group.size > 0
+  claim succeeds == every block in group { fits_alone(block, attributes, terms) }
   claim if succeeds {
     every block: Block { mentions(result, block) == times_in(group, block) }
   }
@@ -157,8 +192,13 @@ fn announcements(attributes: Shared, group: [Block], terms: Terms) -> List<Draft
 
   var pool = Pool(group), drafts = List<Draft>()
   while not pool.is_empty() {
+    decreases pool.size()
     invariant every block: Block {
       mentions(drafts, block) + pool.times(block) == times_in(group, block)
+    }
+
+    prove every block: Block {
+      if pool.times(block) > 0 { group.has(block) and block.wire_size() <= empty.room }
     }
 
     var draft = copy empty
@@ -201,6 +241,7 @@ fn add_withdrawals(edit drafts: List<Draft>, withdrawn: [Block], terms: Terms) {
   }
 
   while not pool.is_empty() {
+    decreases pool.size()
     invariant every block: Block {
       if pool.times(block) > 0 { withdrawn.has(block) }
     }

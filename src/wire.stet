@@ -149,3 +149,13 @@ pub spec fn path(hops: [Hop], width: Width) -> List<u8> {
     + networks(numbers, width)
     + path(hops[segment_size(hops)..], width)
 }
+
+// AS4_PATH leaves out a confederation's hops, and a neighbor takes only the leading ones from
+// AS_PATH, where they have two-byte numbers (RFC 6793, 4.2.3).
+pub spec fn survives_as4_path(hops: [Hop]) -> Bool {
+  not hops.any(has_wide) or every at, hop in hops {
+    if segment_type(hop) > 2 {
+      not has_wide(hop) and every earlier in 0..at { segment_type(hops[earlier]) > 2 }
+    }
+  }
+}
