@@ -5,6 +5,7 @@ pub type Length = u8 where it <= 32
 
 // The address has no bits set past the length, so a block has only one spelling.
 pub type Block { pub readonly address: u32, pub readonly length: Length }
+  claim @address % (1 << (32 - @length)) == 0
 
 Block is Ordered
 
@@ -14,6 +15,10 @@ Block is Shown {
 
 // Returns the block of this length that holds the address.
 pub fn Block.containing(address: u32, length: Length) -> Block {
+  claim every block: Block {
+    if block.address == address and block.length == length { result == block }
+  }
+
   host_bits = u32(u64(0xffff_ffff) >> length)
   Block { address: address & ~host_bits, length }
 }
@@ -31,6 +36,15 @@ pub fn Block.parse(text: Str) -> Block? {
 pub type WireSize = Int where 1 <= it <= 5
 
 pub fn Block.wire_size(self) -> WireSize { 1 + (Int(@length) + 7) / 8 }
+
+pub proof fn ends_in_zeros(block: Block) {
+  claim every at in (block.length + 7) / 8..4 { big_endian_bytes(block.address, 4)[at] == 0 }
+
+  big_endian_bytes_of_u32(block.address)
+  prove block.length > 24 or block.address % 0x100 == 0 by { cases block.length }
+  prove block.length > 16 or block.address % 0x10000 == 0 by { cases block.length }
+  prove block.length > 8 or block.address % 0x1000000 == 0 by { cases block.length }
+}
 
 pub spec fn times_in(blocks: [Block], block: Block) -> Int { blocks.count(each => each == block) }
 

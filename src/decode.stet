@@ -11,6 +11,7 @@ import ./attributes {
 import ./blocks { Block, Length }
 import ./routes { Announcement, Update }
 import ./sessions { Message, Offer, Router, Session, Width }
+import ./wire
 
 pub const marker: [u8; 16] = [0xff; 16]
 pub const header_size = 19

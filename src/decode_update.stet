@@ -27,15 +27,66 @@ fn read_update(edit body: cursor.Cursor, width: Width) -> Update {
 }
 
 fn read_blocks(bytes: [u8]) -> List<Block> {
+  // No block is lost or changed on its way through a message.
+  claim every sent: List<Block> {
+    if bytes == wire.prefixes(sent) { succeeds and result == sent }
+  }
+
   var input = cursor.new(bytes), blocks = List<Block>()
   while not input.is_at_end() {
-    length = Length.of(input.u8()) else fail Damage.bad_block
-    var address = [u8(0); 4]
-    for at, byte in input.bytes(Int(length).ceil_div(8)) { address[at] = byte }
-    blocks.push(Block.containing(address.load_be32(0), length))
+    invariant every sent: List<Block> {
+      if bytes == wire.prefixes(sent) {
+        blocks.size <= sent.size
+          and blocks == sent[..blocks.size]
+          and input.rest == wire.prefixes(sent[blocks.size..])
+      }
+    }
+
+    blocks.push(read_block(edit input))
   }
 
   blocks
+}
+
+fn read_block(edit input: cursor.Cursor) -> Block {
+  claim every sent: Block {
+    if (old input.rest).starts_with(wire.prefix(sent)) {
+      succeeds and result == sent and old input.rest == wire.prefix(sent) + input.rest
+    }
+  }
+
+  length = Length.of(input.u8()) else fail Damage.bad_block
+  block_of(input.bytes(Int(length).ceil_div(8)), length)
+}
+
+fn block_of(leading: [u8], length: Length) -> Block {
+  require leading.size <= 4
+  claim every sent: Block {
+    if sent.length == length and leading == wire.word(sent.address)[..(length + 7) / 8] {
+      result == sent
+    }
+  }
+
+  var address = [u8(0); 4]
+  for at, byte in leading {
+    invariant every i in 0..4 {
+      address[i] == if i < at { leading[i] } else { 0 }
+    }
+
+    address[at] = byte
+  }
+
+  prove every sent: Block {
+    if sent.length == length and leading == wire.word(sent.address)[..(length + 7) / 8] {
+      address.load_be32(0) == sent.address
+    }
+  } by {
+    blocks.ends_in_zeros(sent)
+    prove address[..] == wire.word(sent.address)
+    loads_32(address[..], 0)
+  }
+
+  Block.containing(address.load_be32(0), length)
 }
 
 // The attributes that have been read so far.

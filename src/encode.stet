@@ -65,9 +65,14 @@ pub fn Draft.update(self) -> Update {
 
 pub fn Draft.size(self) -> Int { @terms.max_message_size - @room }
 
+// The UPDATE that says what the draft does, at its session's width.
+pub spec fn wire_form(draft: Draft) -> List<u8> {
+  wire.update(draft.withdrawn, attribute_section(draft.attributes, draft.terms), draft.announced)
+}
+
 pub fn Draft.bytes(self) -> List<u8> {
   claim result.size == @size() and result.size <= @terms.max_message_size
-  claim result == wire.update(@withdrawn, attribute_section(@attributes, @terms), @announced)
+  claim result == wire_form(self)
 
   var out = List<u8>()
   out.extend(decode.marker)

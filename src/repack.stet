@@ -260,6 +260,7 @@ fn add_withdrawals(edit drafts: List<Draft>, withdrawn: [Block], terms: Terms) {
 // Returns the messages' bytes. It first replays them to the session, and panics unless they bring
 // it to the planned table.
 pub fn checked_bytes(drafts: [Draft], take session: Session, planned: Table) -> List<u8> {
+  claim result == drafts.flat_map(encode.wire_form)
   claim table_after(old session, result) == planned
 
   stream = drafts.flat_map(draft => draft.bytes())

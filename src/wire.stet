@@ -1,6 +1,6 @@
 // The bytes of an UPDATE, as the RFCs give them. Only claims use this. It spells out its own codes,
 // flags and sizes, so that a slip in the encoder's tables can't change both.
-import ./attributes { Aggregator, Attributes, Hop, LargeCommunity, Opaque }
+import ./attributes { Aggregator, Attributes, Hop, LargeCommunity, Opaque, has_two_byte_numbers }
 import ./blocks { Block }
 import ./sessions { Width }
 
@@ -83,6 +83,14 @@ pub spec fn value(route: Attributes, width: Width, code: Int) -> List<u8>? {
       route.large_communities.items.flat_map(large_community)
     else => none
   }
+}
+
+// A route that fits in two-byte numbers has nothing of RFC 6793's beside it, and nor does any route
+// on a four-byte session.
+pub proof fn sends_no_needless_extras(route: Attributes, width: Width) {
+  require width == :four or has_two_byte_numbers(route)
+  claim value(route, width, 17) is none and value(route, width, 18) is none
+  claim every other in route.others.items { other.code != 17 and other.code != 18 }
 }
 
 pub spec fn word(number: u32) -> List<u8> { big_endian_bytes(number, 4) }
