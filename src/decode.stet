@@ -67,6 +67,13 @@ pub fn play(edit session: Session, stream: [u8]) {
 }
 
 fn read_message(edit input: cursor.Cursor, stage: sessions.Stage) -> Message {
+  claim if succeeds {
+    wire.is_framed(
+      old input.rest,
+      if stage is :established(terms) { terms.max_message_size } else { 4096 },
+    ) and input.rest == (old input.rest)[wire.message_size(old input.rest)..]
+  }
+
   header = input.bytes(header_size) catch _ { fail Damage.cut_off }
   if not header.starts_with(marker) { fail Damage.bad_marker }
   size = header.load_be16(16)
@@ -154,6 +161,12 @@ fn offer_of(router: Router, capabilities: [Capability]) -> Offer {
   claim if succeeds {
     result.four_byte_numbers == capabilities.any(each => each.code == 65)
       and result.extended_messages == capabilities.any(each => each.code == 6)
+  }
+
+  claim if succeeds {
+    result.ipv4_routes
+      == (capabilities.all(each => each.code != 1)
+        or capabilities.any(each => each.code == 1 and each.value is [0, 1, _, 1]))
   }
 
   // A side that names no families has just IPv4 unicast.

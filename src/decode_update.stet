@@ -14,6 +14,14 @@ pub table SegmentType    | code: u8 {
 data BadAttribute { code: u8, damage: Damage }
 
 fn read_update(edit body: cursor.Cursor, width: Width) -> Update {
+  spec heads = wire.heads(wire.attribute_part(old body.rest))
+  claim if succeeds { wire.are_allowed(heads) }
+
+  // An announcement has ORIGIN, AS_PATH and NEXT_HOP.
+  claim if succeeds and result.announcement is not none {
+    every code in 1..=3 { heads.any(head => head.code == code) }
+  }
+
   withdrawn = read_blocks(read_counted(edit body, is_wide: true))
   found = read_attributes(read_counted(edit body, is_wide: true), width)
   blocks = read_blocks(body.bytes(body.remaining()))
@@ -98,9 +106,18 @@ data Found {
 }
 
 fn read_attributes(bytes: [u8], width: Width) -> Found {
+  claim if succeeds {
+    wire.are_allowed(wire.heads(bytes)) and result.codes == wire.heads(bytes).map(head => head.code)
+  }
+
+  spec var done = List<wire.Head>()
   var input = cursor.new(bytes), found = Found { route: Attributes { path: [], next_hop: 0 } }
   while not input.is_at_end() {
+    invariant done + wire.heads(input.rest) == wire.heads(bytes)
+    invariant wire.are_allowed(done) and found.codes == done.map(head => head.code)
+
     (flags, code) = (input.u8(), input.u8())
+    spec done = done + [wire.Head { flags, code }]
     value = read_counted(edit input, is_wide: (flags & extended_length_flag) != 0)
     found.add(code, flags, value, width) catch e {
       fail BadAttribute { code, damage: if e is Damage(damage) { damage } else { :bad_length } }
@@ -113,6 +130,12 @@ fn read_attributes(bytes: [u8], width: Width) -> Found {
 }
 
 fn Found.add(edit self, code: u8, flags: u8, value: [u8], width: Width) {
+  claim if succeeds {
+    wire.is_allowed(wire.Head { flags, code })
+      and not (old @codes).has(code)
+      and @codes == old @codes + [code]
+  }
+
   if @codes.has(code) { fail Damage.repeated }
   @codes.push(code)
   if Known.with_code(code) is some(known) {

@@ -167,3 +167,52 @@ pub spec fn survives_as4_path(hops: [Hop]) -> Bool {
     }
   }
 }
+
+// ## What a reader has to insist on
+
+// The bytes begin with the marker, a size that they reach and that's within the limit, and a type.
+pub spec fn is_framed(bytes: [u8], limit: Int) -> Bool {
+  bytes.size >= 19
+    and (every at in 0..16 { bytes[at] == 0xff })
+    and 19 <= message_size(bytes) <= min(limit, bytes.size)
+    and 1 <= bytes[18] <= 5
+}
+
+pub spec fn message_size(bytes: [u8]) -> Int { length_at(bytes, 16) }
+
+pub spec fn length_at(bytes: [u8], at: Int) -> Int {
+  claim 0 <= result <= 65535
+
+  256 * (bytes.get(at) else 0) + (bytes.get(at + 1) else 0)
+}
+
+// The attributes in an UPDATE's body.
+pub spec fn attribute_part(body: [u8]) -> [u8] {
+  start = 2 + length_at(body, 0) + 2
+  body.slice(start, start + length_at(body, start - 2)) else []
+}
+
+pub data Head { flags: u8, code: u8 }
+
+// The flags and code of each of those attributes.
+pub spec fn heads(part: [u8]) -> List<Head> {
+  decreases part.size
+
+  if part.size < 3 { return [] }
+  size = if (part[0] & 0x10) == 0 { 3 + part[2] } else { 4 + length_at(part, 2) }
+  [Head { flags: part[0], code: part[1] }] + heads(part[min(size, part.size)..])
+}
+
+// It isn't multiprotocol, and has the Optional and Transitive flags of its type. One that the
+// program doesn't know has to be optional, and can be partial only if it's transitive.
+pub spec fn is_allowed(head: Head) -> Bool {
+  match head.code {
+    14 | 15 => false
+    1..=8 | 16 | 17 | 18 | 32 => (head.flags & 0xc0) == flags(head.code)
+    else => (head.flags & 0xe0) is 0x80 | 0xc0 | 0xe0
+  }
+}
+
+pub spec fn are_allowed(all: [Head]) -> Bool {
+  all.all(is_allowed) and all.all_distinct(head => head.code)
+}
