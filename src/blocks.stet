@@ -37,15 +37,6 @@ pub type WireSize = Int where 1 <= it <= 5
 
 pub fn Block.wire_size(self) -> WireSize { 1 + (Int(@length) + 7) / 8 }
 
-pub proof fn ends_in_zeros(block: Block) {
-  claim every at in (block.length + 7) / 8..4 { big_endian_bytes(block.address, 4)[at] == 0 }
-
-  big_endian_bytes_of_u32(block.address)
-  prove block.length > 24 or block.address % 0x100 == 0 by { cases block.length }
-  prove block.length > 16 or block.address % 0x10000 == 0 by { cases block.length }
-  prove block.length > 8 or block.address % 0x1000000 == 0 by { cases block.length }
-}
-
 pub spec fn times_in(blocks: [Block], block: Block) -> Int { blocks.count(each => each == block) }
 
 pub fn parse_address(text: Str) -> u32? {

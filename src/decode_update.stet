@@ -84,16 +84,6 @@ fn block_of(leading: [u8], length: Length) -> Block {
     address[at] = byte
   }
 
-  prove every sent: Block {
-    if sent.length == length and leading == wire.word(sent.address)[..(length + 7) / 8] {
-      address.load_be32(0) == sent.address
-    }
-  } by {
-    blocks.ends_in_zeros(sent)
-    prove address[..] == wire.word(sent.address)
-    loads_32(address[..], 0)
-  }
-
   Block.containing(address.load_be32(0), length)
 }
 

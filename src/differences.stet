@@ -13,10 +13,6 @@ pub spec fn is_planned(group: Announcement, planned: Table) -> Bool {
   every block in group.blocks { planned.get(block) == group.attributes }
 }
 
-proof fn is_in_a_group(groups: [Announcement], block: Block) {
-  claim (times_announced(groups, block) > 0) == any group in groups { group.blocks.has(block) }
-}
-
 pub fn between(current: Table, planned: Table) -> Difference {
   claim every block: Block {
     times_in(result.withdrawn, block)
@@ -36,14 +32,7 @@ pub fn between(current: Table, planned: Table) -> Difference {
   claim every group in result.groups { is_planned(group, planned) and group.blocks.size > 0 }
 
   withdrawn = not_in(current, planned).filter(block => not planned.has(block))
-  groups = grouped(not_in(planned, current), planned)
-  prove every block: Block {
-    (times_announced(groups, block) > 0) == any group in groups { group.blocks.has(block) }
-  } by {
-    is_in_a_group(groups, block)
-  }
-
-  Difference { withdrawn, groups }
+  Difference { withdrawn, groups: grouped(not_in(planned, current), planned) }
 }
 
 // Returns the blocks whose routes the other table lacks, or has with other attributes.

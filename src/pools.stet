@@ -54,7 +54,6 @@ pub fn Pool.take_fitting(edit self, room: Size) -> List<Block> {
   var taken = List<Block>(), left = room
   for index in reverse 0..5 {
     invariant taken.sum(block => block.wire_size()) + left == room and left >= 0
-    invariant every done in index..5 { @by_size[done].is_empty() or left <= done }
 
     while left > index {
       invariant every block: Block {

@@ -8,25 +8,17 @@ proof fn sorts_by_code(all: [Opaque], unsorted: [Opaque]) {
   claim all.flat_map(wire.unnamed)
     == range_list(0, 256).flat_map(code => wire.with_code(unsorted, code))
 
-  permutation_distinct(all, unsorted, each => each.code)
   prove every code in 0..256 { wire.with_code(all, code) == wire.with_code(unsorted, code) } by {
     order_is_free(all, unsorted, code)
   }
 
   joins_by_code(all, 256)
-  filter_all(all, each => each.code < 256)
 }
 
 proof fn codes_differ(known: [Opaque], others: Others) {
   require known.all_distinct(each => each.code)
   require every each in known { Known.with_code(each.code) is not none }
   claim (known + others.items).all_distinct(each => each.code)
-
-  prove others.items.all_distinct(each => each.code)
-  prove every other in others.items { Known.with_code(other.code) is none }
-  prove every each in known {
-    every other in others.items { each.code != other.code }
-  }
 }
 
 proof fn order_is_free(a: [Opaque], b: [Opaque], code: Int) {
@@ -35,8 +27,6 @@ proof fn order_is_free(a: [Opaque], b: [Opaque], code: Int) {
 
   permutation_filter(a, b, each => each.code == code)
   at_most_one(b, code)
-  prove a.filter(each => each.code == code).size == b.filter(each => each.code == code).size
-  prove a.filter(each => each.code == code) == b.filter(each => each.code == code)
 }
 
 proof fn at_most_one(all: [Opaque], code: Int) {
