@@ -40,6 +40,7 @@ test "a malformed value is refused" {
     "communities=65536:1",
     "communities=",
     "extended-communities=00",
+    "extended-communities=0002fbf40000000100",
     "large-communities=1:2",
     "others=17:c0:00",
     "others=99:40:00",

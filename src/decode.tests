@@ -23,6 +23,7 @@ test "an OPEN's capabilities are read, and unknown ones are skipped" {
     ("010400020001", Offer { ipv4_routes: false }),
     ("010400010001 010400020001", Offer {}),
     ("4508 00010101 00020103", Offer { receives_path_ids: true }),
+    ("4504 00010203", Offer {}),
     ("4504 00010102", Offer { sends_path_ids: true }),
     ("4504 00010103", Offer { sends_path_ids: true, receives_path_ids: true }),
   )
@@ -206,6 +207,11 @@ test "a two-byte session's real numbers are put back as RFC 6793 says" {
     ("40020a 0102 0001 0002 0201 5ba0 {as4_path}", `path={1,2},65536`),
     ("400204 0201 5ba0 c0110c 0301 00000009 0201 00010000", "path=65536"),
     ("400200 {as4_path}", "path="),
+    ("400204 0201 5ba0 {as4_path} {as4_aggregator}", "path=65536"),
+    (
+      "400204 0201 5ba0 c00706 5b9f 02020202 {as4_path} {as4_aggregator}",
+      "path=23456 aggregator=23455:2.2.2.2",
+    ),
     (
       "400204 0201 5ba0 c00706 5ba0 01010101 {as4_path} {as4_aggregator}",
       "path=65536 aggregator=65536:1.1.1.1",

@@ -88,6 +88,19 @@ test "diff lists the messages, and the list can be replayed" with scenarios {
   })
 }
 
+test "a long list replays to the plan too, and its summary adds up" with scenarios {
+  old_blocks = List.filled_by(1500, i => "9.{i / 256}.{i % 256}.0/24").join(" ")
+  new_blocks = List.filled_by(1200, i => "8.{i / 256}.{i % 256}.0/24").join(" ")
+  with_tool(() => {
+    write_file("more", "announce {old_blocks} next-hop=192.0.2.1 path=1")
+    write_file("plan", "{plan_text}\n{new_blocks} next-hop=192.0.2.1 path=1")
+    listed = run_command("diff session more --plan plan")
+    expect listed.stderr.starts_with("1,203 announced, 1,501 withdrawn, 1 unchanged: ")
+    again = run_command("diff session more - --plan plan", input: listed.stdout)
+    expect again.stderr.starts_with("0 announced, 0 withdrawn, 1,204 unchanged: 0 messages")
+  })
+}
+
 test "diff saves the messages as bytes, which can be replayed" with scenarios {
   expected = update("", "40010100 40020a 0202 0000fbf4 fa56ea00 400304c0000201", "100a02")
     + update("100a03", "40010100 400206 0201 0000fbf4 400304c0000201", "100a05 180a0600")
@@ -108,6 +121,10 @@ test "a refusal leaves the output as it was" with scenarios {
       == refused("-: message 2, at byte 31: the input ends inside the message")
     expect run_command("diff - --plan plan -o out", input: "open four-byte-as\nopen")
       == refused("can't announce 10.2.0.0/16: {repack.Obstacle.wide_number.message}")
+    expect run_command("diff session --plan - -o out", input: samples.hex("fffe 2300"))
+      == refused("-: it isn't text")
+    expect run_command("diff session - --plan plan -o out", input: "notification")
+      == refused(sessions.Problem.closed.message)
     expect read_file("out") == "old"
     expect run_command("diff - --plan plan --as4-path", input: "open\nopen").exit_code == 0
   })
