@@ -61,7 +61,7 @@ Opaque is Ordered
 // A message can't have two attributes with one code, so these differ from each other and from the
 // known ones.
 pub type Others = Members<Opaque>
-  where it.items.all(other => Known.with_code(other.code) is none)
+  where it.items.all(other => is_other(other.code, other.flags))
     and every i in 1..it.items.size { it.items[i - 1].code < it.items[i].code }
 
 pub const optional_flag: u8 = 0x80
@@ -88,11 +88,15 @@ pub table Known        | code: u8 | flags: u8 {
 
 pub fn Known.with_code(code: u8) -> Known? { Known.all.first_where(known => known.code == code) }
 
-// Returns none unless the flags are those of an optional attribute, and the code isn't a known one.
-pub fn Opaque.checked(code: u8, flags: u8, value: [u8]) -> Opaque? {
+// Returns true if the flags are those of an optional attribute, and the code isn't a known one.
+fn is_other(code: u8, flags: u8) -> Bool {
   transitive = optional_flag | transitive_flag
   is_optional = flags == optional_flag or flags == transitive or flags == transitive | partial_flag
-  if is_optional and Known.with_code(code) is none { Opaque { code, flags, value } } else { none }
+  is_optional and Known.with_code(code) is none
+}
+
+pub fn Opaque.checked(code: u8, flags: u8, value: [u8]) -> Opaque? {
+  if is_other(code, flags) { Opaque { code, flags, value } } else { none }
 }
 
 // A set that's kept as a sorted list, because a Set can't be part of a Map's key.

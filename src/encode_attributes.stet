@@ -35,7 +35,12 @@ pub fn bytes(route: Attributes, width: Width) -> List<u8>? {
 
 // Returns the attributes to send, in order of their codes.
 fn listed(route: Attributes, width: Width) -> List<Opaque> {
+  // A neighbor would refuse a repeated code, or the wrong flags.
   claim result.all_distinct(each => each.code)
+  claim every each in result {
+    wire.is_allowed(wire.Head { flags: each.flags, code: each.code })
+  }
+
   claim result.flat_map(wire.unnamed) == wire.attributes(route, width)
 
   var all = named(route, width)
@@ -55,6 +60,10 @@ fn listed(route: Attributes, width: Width) -> List<Opaque> {
 fn named(route: Attributes, width: Width) -> List<Opaque> {
   claim every code in 0..256 {
     wire.with_code(result, code) == wire.named(route, width, code)
+  }
+
+  claim every each in result {
+    wire.is_allowed(wire.Head { flags: each.flags, code: each.code })
   }
 
   var found = List<Opaque>()
