@@ -23,6 +23,7 @@
   the Partial flag of an attribute that has a name in a plan. That flag is written as 0.
 - A missing MED differs from a MED of 0. An attribute in `others` is compared by its flags and bytes.
 - A malformed message refuses the whole session, where a router might only drop the route (RFC 7606).
+- An OPEN isn't refused for its hold time, or for a network number or an identifier of 0.
 - If one UPDATE both withdraws and announces a block, it's announced.
 - A NOTIFICATION empties the table, and two new OPENs may follow. A session that's left closed is
   refused, and so is one whose two OPENs come from the same router.

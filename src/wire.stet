@@ -1,5 +1,5 @@
-// The bytes of an UPDATE, as the RFCs give them. Only claims use this. It spells out its own codes,
-// flags and sizes, so that a slip in the encoder's tables can't change both.
+// BGP's bytes, as the RFCs give them. Only claims use this. It spells out its own codes, flags and
+// sizes, so that a slip in the program's tables can't change both.
 import ./attributes { Aggregator, Attributes, Hop, LargeCommunity, Opaque, has_two_byte_numbers }
 import ./blocks { Block }
 import ./sessions { Width }
