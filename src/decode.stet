@@ -49,6 +49,16 @@ BadMessage is Shown {
 
 // Gives the session each message in the stream.
 pub fn play(edit session: Session, stream: [u8]) {
+  // No refusal is swallowed, and no message that was read is skipped.
+  claim if succeeds {
+    read_message never failed and read_update never failed and Session.receive never failed
+  }
+
+  claim if succeeds { Session.receive.calls.size == read_message.calls.size }
+  claim before Session.receive(receiver, received) {
+    last read_message(_, stage) returned message and stage == receiver.stage and received == message
+  }
+
   var input = cursor.new(stream), number = 0
   while not input.is_at_end() {
     number += 1
