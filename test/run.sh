@@ -27,3 +27,7 @@ expect_text err 'no such file or folder'
 
 expect_exit 0 "$PROGRAM" --help
 expect_text out usage
+
+# The second read of one pipe would find an empty plan.
+cat session | expect_exit 2 "$PROGRAM" diff - --plan /dev/stdin
+expect_text err 'a pipe can be only one of the inputs'
