@@ -21,6 +21,7 @@ spec fn is_undamaged() -> Bool {
 
 claim before io.with_stdout(_) { is_undamaged() }
 claim before io.save_or_print(_, _) { is_undamaged() }
+claim before read_input(_) { check_files returned _ }
 claim never uses files except [files.read, save]
 claim never uses save except [diff]
 claim never uses Stdout except [io.with_stdout, save, cli.read, cli.report]
