@@ -39,4 +39,5 @@
 - The output has only UPDATEs, with no OPEN and no end-of-table marker. It's empty if nothing changed.
 - Withdrawals fill the spare room in announcements, starting from the last, before they get messages
   of their own. So a block may be withdrawn before the blocks that replace it are announced.
+- Standard input or a pipe can be only one of the inputs, by whatever names.
 - `--out` is replaced whole or not at all, and can't be one of the named inputs.

@@ -76,6 +76,7 @@ fn read_session(files: SessionFiles) -> (Session, Terms) {
 }
 
 fn print_table(files: SessionFiles) {
+  check_files(files, out: none)
   (session, terms) = read_session(files)
   io.with_stdout(add => {
     add("# {session.table.size.with_noun("route", "routes")}; {terms}\n")
@@ -89,10 +90,19 @@ fn read_plan(file: cli.FileOrDash) -> Table {
   route_text.parse_table(text) catch e { fail Refusal { reason: "{file.text()}: {e}" } }
 }
 
+// Says which file or pipe an input is, however it was named.
+fn stat_of(input: cli.FileOrDash) -> io.Stat? { io.stat(input.path() else "/dev/stdin") }
+
 fn check_files(inputs: [cli.FileOrDash], out: Path?) {
-  // A second read of standard input would find it empty, and an empty plan withdraws everything.
+  // A second read of standard input or a pipe would find it empty, and an empty plan withdraws
+  // everything.
   if inputs.count(input => input.path() is none) > 1 {
     fail cli.invalid("repack", "only one input can be -")
+  }
+
+  pipes = inputs.filter_map(stat_of).filter(stat => stat.kind == :pipe)
+  if pipes.any(pipe => pipes.count(other => other.is_same_file(pipe)) > 1) {
+    fail cli.invalid("repack", "a pipe can be only one of the inputs")
   }
 
   for input in inputs {
