@@ -31,3 +31,7 @@ expect_text out usage
 # The second read of one pipe would find an empty plan.
 cat session | expect_exit 2 "$PROGRAM" diff - --plan /dev/stdin
 expect_text err 'a pipe can be only one of the inputs'
+
+printf '11.0.0.0/8 next-hop=192.0.2.1 path=64500\n' > plan
+expect_exit 2 "$PROGRAM" diff session --plan - --out plan < plan
+expect_text plan '11.0.0.0/8'
