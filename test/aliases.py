@@ -22,6 +22,11 @@ def write(name, contents):
         file.write(contents)
 
 
+def read(name):
+    with open(name, "rb") as file:
+        return file.read()
+
+
 def pipe_of(contents):
     reader, writer = os.pipe()
     os.write(writer, contents)
@@ -60,6 +65,36 @@ def a_file_can_be_read_twice():
         assert (result.returncode, result.stdout) == (0, LISTING), result
 
 
+def an_input_is_never_overwritten():
+    write("input", b"")
+    os.symlink("input", "soft")
+    os.link("input", "hard")
+    file_names = ["input", os.path.abspath("input"), "soft", "hard"]
+    roles = [
+        ("diff {} --plan plan -o {}", SESSION),
+        ("diff session {} --plan plan -o {}", b"withdraw 10.0.0.0/8\n"),
+        ("diff session --plan {} -o {}", PLAN),
+    ]
+    for command, contents in roles:
+        write("input", contents)
+        for name, out, mode in itertools.product(file_names + STDIN_NAMES, file_names, ["r", "r+"]):
+            with open("input", mode) as stdin:
+                result = run(command.format(name, out), stdin=stdin)
+            assert is_refused(result) and read("input") == contents, result
+
+
+def any_other_output_is_written():
+    expected = run("diff session --plan plan -o -", check=True).stdout
+    for redirected, command in [("plan", "--plan -"), ("saved", "--plan plan")]:
+        write("saved", b"old")
+        with open(redirected) as stdin:
+            run(f"diff session {command} -o saved", stdin=stdin, check=True)
+        assert read("saved") == expected
+
+    # A device, such as a terminal, loses nothing by being both read and written.
+    run("diff session --plan - -o /dev/null", stdin=subprocess.DEVNULL, check=True)
+
+
 write("session", SESSION)
 write("plan", PLAN)
 os.symlink("/dev/stdin", "stdin-link")
@@ -68,3 +103,5 @@ LISTING = run("diff session --plan plan", check=True).stdout
 two_pipes_are_read_as_files_are()
 a_file_can_be_read_twice()
 a_pipe_is_never_two_inputs()
+any_other_output_is_written()
+an_input_is_never_overwritten()
