@@ -40,4 +40,5 @@
 - Withdrawals fill the spare room in announcements, starting from the last, before they get messages
   of their own. So a block may be withdrawn before the blocks that replace it are announced.
 - Standard input or a pipe can be only one of the inputs, by whatever names.
-- `--out` is replaced whole or not at all, and can't be one of the named inputs.
+- `--out` is replaced whole or not at all, and can't be a file that's an input, even by a link or
+  through standard input. A file that another program pipes in can't be recognized.

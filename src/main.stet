@@ -100,13 +100,16 @@ fn check_files(inputs: [cli.FileOrDash], out: Path?) {
     fail cli.invalid("repack", "only one input can be -")
   }
 
-  pipes = inputs.filter_map(stat_of).filter(stat => stat.kind == :pipe)
+  stats = inputs.filter_map(stat_of)
+  pipes = stats.filter(stat => stat.kind == :pipe)
   if pipes.any(pipe => pipes.count(other => other.is_same_file(pipe)) > 1) {
     fail cli.invalid("repack", "a pipe can be only one of the inputs")
   }
 
-  for input in inputs {
-    if out is some(written) and input.path() is some(read) and io.is_same_file(written, read) {
+  // A terminal or a socket may be both standard input and the output, and loses nothing by it.
+  if out is some(path) and io.stat(path) is some(written) {
+    if written.kind is not :char_device | :socket
+        and stats.any(stat => stat.is_same_file(written)) {
       fail cli.invalid("repack", "--out is one of the inputs")
     }
   }
