@@ -43,6 +43,14 @@ test "a damaged plan isn't taken for one long comment, which would withdraw ever
   expect parse_table("#\tZürich\r\n# The end\r").is_empty()
 }
 
+test "nor is a plan whose lines end with NEL or with Unicode's line separator" {
+  ending = each("\u{85}", "\u{2028}")
+  expect parse_table("# 1 route{ending}9.0.0.0/8 next-hop=1.1.1.1 path=1{ending}") fails BadLine {
+    number: 1,
+    ..,
+  }
+}
+
 test "a mistake in a made-up session is refused with its line" {
   (line, reason) = each(
     ("open add-path", "`add-path` isn't four-byte-as or extended-messages"),
