@@ -1,6 +1,7 @@
 // Rule 6, for plans and made-up sessions: whatever the damage, the program refuses just the line
 // that a plain reading of README.md refuses.
 import random { Rng }
+import unicode
 import ./route_text
 import ./sessions { Session }
 
@@ -107,7 +108,9 @@ fn announced(words: [Str]) -> List<(Int, Int)>? {
 }
 
 fn hides_damage(line: Str) -> Bool {
-  line.cut('#').1 is some(comment) and comment.trim_end().bytes.any(c => c < ' ' and c != '\t')
+  line.cut('#').1 is some(comment) and comment.trim_end().char_list().any(c => {
+    c != '\t' and unicode.category(c) is :control | :line_separator | :paragraph_separator
+  })
 }
 
 // The blocks that are left, or else the first bad line.
@@ -171,7 +174,7 @@ fn verdict(text: Str, is_plan: Bool) -> Verdict {
 }
 
 fn compare(bytes: [u8], is_plan: Bool) {
-  text = bytes.utf8() else panic("the damage is ASCII")
+  text = bytes.utf8() else panic("the damage keeps it UTF-8")
   expected = if is_plan { plan_verdict(text) } else { session_verdict(text) }
   expect (text, verdict(text, is_plan)) == (text, expected)
 }
@@ -207,6 +210,15 @@ test "every cut, lost character and stray one is judged as the README says" {
       compare(concat([whole[..at], [stray], whole[at..]]), is_plan)
       compare(concat([whole[..at], [stray], whole[at + 1..]]), is_plan)
     }
+  }
+}
+
+test "every character in a comment is judged as the notes say" {
+  is_plan = each(true, false)
+  hidden = if is_plan { "9.0.0.0/8 next-hop=1.1.1.1 path=1" } else { "notification" }
+  for code in 0..=0x10_ffff {
+    character = Char.of(u32(code)) else continue
+    compare("# A comment{character}{hidden}", is_plan)
   }
 }
 
