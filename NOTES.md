@@ -32,8 +32,8 @@
 - A plan is refused if it lists a block twice or with bits set past its length, or if a changed route
   can't be sent: it doesn't fit in a message, or AS4_PATH would lose its confederation hops.
 - An empty plan withdraws everything.
-- A comment with a control character other than a tab is refused, since it may be hiding lines that
-  end with a bare CR or were overwritten with zeros.
+- A comment with a control character other than a tab, or with U+2028 or U+2029, is refused. It may be
+  hiding lines that end some other way, such as with a bare CR, or that were overwritten with zeros.
 - Damage that leaves a valid input can't be noticed, such as a changed digit, or a file that's cut
   between two messages or words.
 - The output has only UPDATEs, with no OPEN and no end-of-table marker. It's empty if nothing changed.

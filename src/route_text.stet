@@ -84,7 +84,7 @@ fn parse_offer(words: [Str]) -> Offer {
 fn each_line(text: Str, handle: fn([Str]) fails Mistake) {
   for index, line in text.lines() {
     (said, comment) = line.cut('#')
-    if comment is some(skipped) and has_control(skipped.trim_end()) {
+    if comment is some(skipped) and may_hide_lines(skipped.trim_end()) {
       fail BadLine { number: index + 1, reason: "its comment has a control character" }
     }
 
@@ -94,9 +94,13 @@ fn each_line(text: Str, handle: fn([Str]) fails Mistake) {
   }
 }
 
-// A comment would hide lines that end with a bare CR, or that were overwritten with zeros, and the
-// routes on them would be withdrawn.
-fn has_control(comment: Str) -> Bool { comment.bytes.any(byte => byte < ' ' and byte != '\t') }
+// A comment would hide lines that end some other way than with LF, or that were overwritten with
+// zeros, and the routes on them would be withdrawn.
+fn may_hide_lines(comment: Str) -> Bool {
+  comment.split('\t').any(part => part.has_controls())
+    or comment.contains("\u{2028}")
+    or comment.contains("\u{2029}")
+}
 
 fn parse_announcement(words: [Str]) -> Announcement {
   block_count = words.find_where(word => word.get(0) is not some('0'..='9')) else words.size
