@@ -49,6 +49,8 @@ BadMessage is Shown {
 
 // Gives the session each message in the stream.
 pub fn play(edit session: Session, stream: [u8]) {
+  claim if succeeds { wire.are_messages(stream) }
+
   // No refusal is swallowed, and no message that was read is skipped.
   claim if succeeds {
     read_message never failed and read_update never failed and Session.receive never failed
@@ -61,6 +63,8 @@ pub fn play(edit session: Session, stream: [u8]) {
 
   var input = cursor.new(stream), number = 0
   while not input.is_at_end() {
+    invariant wire.are_messages(input.rest) == wire.are_messages(stream)
+
     number += 1
     offset = input.position()
     session.receive(read_message(edit input, session.stage)) catch e {
@@ -78,7 +82,7 @@ pub fn play(edit session: Session, stream: [u8]) {
 
 fn read_message(edit input: cursor.Cursor, stage: sessions.Stage) -> Message {
   claim if succeeds {
-    wire.is_framed(
+    wire.begins_with_message(
       old input.rest,
       if stage is :established(terms) { terms.max_message_size } else { 4096 },
     ) and input.rest == (old input.rest)[wire.message_size(old input.rest)..]

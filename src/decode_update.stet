@@ -14,13 +14,7 @@ pub table SegmentType    | code: u8 {
 data BadAttribute { code: u8, damage: Damage }
 
 fn read_update(edit body: cursor.Cursor, width: Width) -> Update {
-  spec heads = wire.heads(wire.attribute_part(old body.rest))
-  claim if succeeds { wire.are_allowed(heads) }
-
-  // An announcement has ORIGIN, AS_PATH and NEXT_HOP.
-  claim if succeeds and result.announcement is not none {
-    every code in 1..=3 { heads.any(head => head.code == code) }
-  }
+  claim if succeeds { wire.is_allowed_update(old body.rest) }
 
   withdrawn = read_blocks(read_counted(edit body, is_wide: true))
   found = read_attributes(read_counted(edit body, is_wide: true), width)
@@ -35,6 +29,8 @@ fn read_update(edit body: cursor.Cursor, width: Width) -> Update {
 }
 
 fn read_blocks(bytes: [u8]) -> List<Block> {
+  claim if succeeds { result.is_empty() == bytes.is_empty() }
+
   // No block is lost or changed on its way through a message.
   claim every sent: List<Block> {
     if bytes == wire.prefixes(sent) { succeeds and result == sent }

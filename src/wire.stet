@@ -170,6 +170,26 @@ pub spec fn survives_as4_path(hops: [Hop]) -> Bool {
 
 // ## What a reader has to insist on
 
+// The bytes are whole messages with nothing left over, and each UPDATE has allowed attributes.
+pub spec fn are_messages(bytes: [u8]) -> Bool {
+  decreases bytes.size
+
+  bytes.size == 0
+    or (begins_with_message(bytes, 65535) and are_messages(bytes[message_size(bytes)..]))
+}
+
+pub spec fn begins_with_message(bytes: [u8], limit: Int) -> Bool {
+  is_framed(bytes, limit) and (bytes[18] != 2 or is_allowed_update(bytes[19..message_size(bytes)]))
+}
+
+// An UPDATE's attributes are allowed. If any blocks follow, it has ORIGIN, AS_PATH and NEXT_HOP.
+pub spec fn is_allowed_update(body: [u8]) -> Bool {
+  found = heads(attribute_part(body))
+  announces = body.size > 2 + length_at(body, 0) + 2 + attribute_part(body).size
+  are_allowed(found)
+    and (not announces or every code in 1..=3 { found.any(head => head.code == code) })
+}
+
 // The bytes begin with the marker, a size that they reach and that's within the limit, and a type.
 pub spec fn is_framed(bytes: [u8], limit: Int) -> Bool {
   bytes.size >= 19
