@@ -6,6 +6,19 @@
   plan that needs one announced on such a session is refused, unless `--as4-path` asks for it.
 - **Which way do a saved session's updates go?** BGP messages don't name their sender. A session is
   taken to hold both sides' OPENs, and only the UPDATEs that were sent to the neighbor.
+- **Should an empty plan need a flag?** It withdraws everything, and a program that fails while piping
+  in a plan leaves one: `repack table missing | repack diff session --plan -` exits with 0. The
+  alternative is to refuse a plan with no routes unless an option asks for it.
+- **Should withdrawals get messages of their own, after the announcements?** They now fill the spare
+  room in announcements, from the last, which makes the output smaller. So a block may be withdrawn
+  before its replacements are announced, which would drop traffic for a moment on a live session. RFC
+  7606 (5.1) also tells senders not to mix the two in one UPDATE, though receivers must accept it.
+- **Should a plan be refused for values that a router would reject?** `path=0`, `next-hop=0.0.0.0` and
+  a standard attribute in `others` with the wrong flags or length, such as `9:c0:aa`, are all sent as
+  written. A real neighbor would drop the route or the session, and so not reach the planned table.
+- **Should more real captures be read?** A session is refused if it has any IPv6 UPDATE, even an
+  end-of-table marker, or a message of over 4096 bytes when only its receiver offered extended
+  messages, which RFC 8654 allows. The first could be skipped, and the second read.
 
 ## Rules that must always hold
 1. A neighbor that replays the output ends up with exactly the planned table.
@@ -21,6 +34,7 @@
 - These don't make a route differ: the order of attributes, how a path is cut into sequences, the
   order or repeats of communities or of a set's members, bits past a block's length in a message, and
   the Partial flag of an attribute that has a name in a plan. That flag is written as 0.
+- Rule 3 is about a path and an aggregator. Numbers inside communities or `others` are sent as written.
 - A missing MED differs from a MED of 0. An attribute in `others` is compared by its flags and bytes.
 - A malformed message refuses the whole session, where a router might only drop the route (RFC 7606).
 - An OPEN isn't refused for its hold time, or for a network number or an identifier of 0.
@@ -31,14 +45,11 @@
   as if they had come in AS4_PATH.
 - A plan is refused if it lists a block twice or with bits set past its length, or if a changed route
   can't be sent: it doesn't fit in a message, or AS4_PATH would lose its confederation hops.
-- An empty plan withdraws everything.
 - A comment with a control character other than a tab, or with U+2028 or U+2029, is refused. It may be
   hiding lines that end some other way, such as with a bare CR, or that were overwritten with zeros.
-- Damage that leaves a valid input can't be noticed, such as a changed digit, or a file that's cut
-  between two messages or words.
+- Damage that leaves a valid input can't be noticed, such as a changed digit, a saved file that's cut
+  between two messages, or text that's cut after a word or inside a number.
 - The output has only UPDATEs, with no OPEN and no end-of-table marker. It's empty if nothing changed.
-- Withdrawals fill the spare room in announcements, starting from the last, before they get messages
-  of their own. So a block may be withdrawn before the blocks that replace it are announced.
 - Standard input or a pipe can be only one of the inputs, by whatever names.
 - `--out` is replaced whole or not at all, and can't be a file that's an input, even by a link or
   through standard input. A file that another program pipes in can't be recognized.
