@@ -145,3 +145,67 @@ test "whatever fails, the output is the old file or the whole new one" with scen
     scenarios.check_all_or_nothing("diff session --plan plan -o out")
   })
 }
+
+const three_routes = """
+  open four-byte-as
+  open four-byte-as
+  announce 192.0.2.0/24 198.51.100.0/24 203.0.113.0/24 next-hop=10.0.0.1 path=64500
+  """
+
+test "a withdrawal gets a message of its own, though an announcement has room" with scenarios {
+  halves = "203.0.113.0/25 203.0.113.128/25 next-hop=10.0.0.2 path=64500,4200000001 origin=igp"
+    + " communities=64500:7"
+  plan = """
+    192.0.2.0/24 next-hop=10.0.0.1 path=64500 origin=igp
+    198.51.100.0/24 next-hop=10.0.0.1 path=64500 origin=igp med=50
+    {halves}
+    """
+  listing = """
+    # message 1, 54 bytes
+    announce 198.51.100.0/24 next-hop=10.0.0.1 path=64500 origin=igp med=50
+    # message 2, 64 bytes
+    announce {halves}
+    # message 3, 27 bytes
+    withdraw 203.0.113.0/24
+
+    """
+  with_tool(() => {
+    write_file("session", three_routes)
+    listed = run_command("diff session --plan -", input: plan)
+    expect listed.exit_code == 0 and listed.stdout == listing
+  })
+}
+
+test "no block is withdrawn before its replacement, in the list or in the bytes" with scenarios {
+  held = List.filled_by(2048, i => "10.{i / 256}.{i % 256}.0/24")
+  held_hex = List.filled_by(2048, i => "180a{i.hex(4)}")
+  plan = """
+    10.0.0.0/14 next-hop=192.0.2.1 path=64500
+    10.4.0.0/14 next-hop=192.0.2.2 path=64500
+    """
+  listing = """
+    # message 1, 44 bytes
+    announce 10.0.0.0/14 next-hop=192.0.2.1 path=64500 origin=igp
+    # message 2, 44 bytes
+    announce 10.4.0.0/14 next-hop=192.0.2.2 path=64500 origin=igp
+    # message 3, 4095 bytes
+    withdraw {held[..1018].join(" ")}
+    # message 4, 4095 bytes
+    withdraw {held[1018..2036].join(" ")}
+    # message 5, 71 bytes
+    withdraw {held[2036..].join(" ")}
+
+    """
+  stream = update("", "40010100 400204 0201 fbf4 400304c0000201", "0e0a00")
+    + update("", "40010100 400204 0201 fbf4 400304c0000202", "0e0a04")
+    + update(held_hex[..1018].join(""), "", "")
+    + update(held_hex[1018..2036].join(""), "", "")
+    + update(held_hex[2036..].join(""), "", "")
+  with_tool(() => {
+    write_file("session", "open\nopen\nannounce {held.join(" ")} next-hop=192.0.2.1 path=64500")
+    write_file("plan", plan)
+    expect run_command("diff session --plan plan").stdout == listing
+    expect run_command("diff session --plan plan -o out").exit_code == 0
+    expect read_file_bytes("out") == stream
+  })
+}
