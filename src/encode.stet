@@ -20,7 +20,9 @@ pub type Draft {
   claim fixed_size + size_of(@withdrawn) + @attribute_bytes.size + size_of(@announced) + @room
     == @terms.max_message_size
   claim @attribute_bytes == attribute_section(@attributes, @terms)
-  claim @attributes is not none or @announced.is_empty()
+
+  // A message announces or withdraws, and never does both (RFC 7606, 5.1).
+  claim if @attributes is none { @announced.is_empty() } else { @withdrawn.is_empty() }
 
 spec fn attribute_section(attributes: Shared?, terms: Terms) -> [u8] {
   if attributes is some(route) { wire.attributes(route.value, terms.width) } else { [] }

@@ -62,6 +62,15 @@ spec fn all_two_byte(drafts: [Draft]) -> Bool {
   }
 }
 
+// Each message that withdraws comes after every message that announces, so none does both.
+spec fn announces_first(drafts: [Draft]) -> Bool {
+  every at, draft in drafts {
+    every later in at..drafts.size {
+      draft.withdrawn.is_empty() or drafts[later].announced.is_empty()
+    }
+  }
+}
+
 // What a neighbor holds for a block after the messages, given what it held before.
 spec fn replayed(held: Shared?, drafts: [Draft], block: Block) -> Shared? {
   last = drafts.last() else return held
@@ -105,6 +114,9 @@ pub fn messages(
       mentions(result, block) == if current.get(block) == planned.get(block) { 0 } else { 1 }
     }
   }
+
+  // No block is withdrawn while its replacement may be still to come.
+  claim if succeeds { announces_first(result) }
 
   // Blocks share a message only if the plan gives them the same attributes.
   claim if succeeds { all_follow(result, planned, terms) }

@@ -60,6 +60,29 @@ test "the messages reach the plan, mention only what changed, and waste no room"
   expect held == planned
 }
 
+// A site's only block is replaced by one that may be shorter or longer.
+data Site { old_length: SiteLength, new_length: SiteLength, route: Route }
+type SiteLength = u8 where 8 <= it <= 32
+
+test "a site whose block is replaced can be reached after every message" (
+  sites: [Site; 6],
+  limit: TinyLimit,
+) {
+  var current = Table(), planned = Table()
+  for at, site in sites {
+    before = Block.containing(u32(at) << 24, site.old_length)
+    after = Block.containing(u32(at) << 24, site.new_length)
+    current[before] = parse_table("{before} {site.route.text}")[before]
+    planned[after] = current[before]
+  }
+
+  var held = copy current
+  for draft in messages(current, planned, Terms { ..standard, max_message_size: limit }, false) {
+    routes.apply(edit held, draft.update())
+    for site, _ in current { expect held.any((block, _) => block.address == site.address) }
+  }
+}
+
 test "equal tables need no messages" (entries: List<Entry>) {
   expect messages(table_of(entries), table_of(entries.reversed() + entries), standard, false)
     .is_empty()

@@ -247,11 +247,14 @@ def check(first, second, block_count, route_count, random_route):
         command.append("--as4-path")
     stream = subprocess.run(command, check=True, stdout=subprocess.PIPE).stdout
 
+    has_withdrawn = False
     for withdrawn, attributes, announced in read_updates(stream, limit):
         for block in withdrawn:
             assert block not in planned
             del held[block]
+            has_withdrawn = True
         announced = list(announced)
+        assert not (has_withdrawn and (attributes or announced)), "a withdrawal came too soon"
         for route in {planned[block] for block in announced}:
             assert attributes == attributes_of(route, four_byte)
         for block in announced:
