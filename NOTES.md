@@ -9,10 +9,6 @@
 - **Should an empty plan need a flag?** It withdraws everything, and a program that fails while piping
   in a plan leaves one: `repack table missing | repack diff session --plan -` exits with 0. The
   alternative is to refuse a plan with no routes unless an option asks for it.
-- **Should withdrawals get messages of their own, after the announcements?** They now fill the spare
-  room in announcements, from the last, which makes the output smaller. So a block may be withdrawn
-  before its replacements are announced, which would drop traffic for a moment on a live session. RFC
-  7606 (5.1) also tells senders not to mix the two in one UPDATE, though receivers must accept it.
 - **Should a plan be refused for values that a router would reject?** `path=0`, `next-hop=0.0.0.0` and
   a standard attribute in `others` with the wrong flags or length, such as `9:c0:aa`, are all sent as
   written. A real neighbor would drop the route or the session, and so not reach the planned table.
@@ -27,6 +23,7 @@
 4. Blocks share an announcement only if all their attributes match.
 5. No message is larger than the session's size limit.
 6. A damaged session or plan is refused, and nothing is written.
+7. No block is withdrawn until every announcement has been sent, and no message does both.
 
 ## Other rules
 - A table is what the neighbor was told, before its own policy. Nothing checks for loops, a reachable

@@ -53,7 +53,7 @@ pub fn Draft.announce(edit self, blocks: [Block]) {
 }
 
 pub fn Draft.withdraw(edit self, blocks: [Block]) {
-  proved require size_of(blocks) <= @room
+  proved require @attributes is none, size_of(blocks) <= @room
 
   @room -= size_of(blocks)
   @withdrawn.extend(blocks)

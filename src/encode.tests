@@ -25,7 +25,7 @@ fn received(attributes: Shared, width: Width) -> Shared? {
   session.table.get(block("10.0.0.0/8"))
 }
 
-test "a message's bytes, worked by hand" {
+test "an announcement's bytes, worked by hand" {
   (width, path, aggregator) = each(
     (Width.two, "400206 0202 fbf4 fbf5", "c00706 fbf4 c0000209"),
     (Width.four, "40020a 0202 0000fbf4 0000fbf5", "c00708 0000fbf4 c0000209"),
@@ -34,14 +34,18 @@ test "a message's bytes, worked by hand" {
     "next-hop=192.0.2.1 path=64500,64501 med=5 aggregator=64500:192.0.2.9"
       + " large-communities=1:2:3 others=9:80:bb"
   )
-  var draft = announcing(attributes, width)
-  draft.withdraw([block("0.0.0.0/0"), block("203.0.113.128/25")])
-  expect draft.bytes() == update(
-    "00 19cb007180",
+  expect announcing(attributes, width).bytes() == update(
+    "",
     "40010100 {path} 400304c0000201 80040400000005 {aggregator} 800901bb"
       + " c0200c 00000001 00000002 00000003",
     "080a",
   )
+}
+
+test "a withdrawal's bytes, worked by hand" {
+  var draft = Draft(terms(each(Width.all)))
+  draft.withdraw([block("0.0.0.0/0"), block("203.0.113.128/25")])
+  expect draft.bytes() == update("00 19cb007180", "", "")
 }
 
 test "a two-byte session gets stand-ins, with the real numbers beside them" {

@@ -69,16 +69,17 @@ test "table reads a saved session, and says where one is damaged" with scenarios
   })
 }
 
-const summary_line = "3 announced, 1 withdrawn, 1 unchanged: 2 messages, 103 bytes;"
+const summary_line = "3 announced, 1 withdrawn, 1 unchanged: 3 messages, 126 bytes;"
   + " four-byte network numbers, messages of up to 4096 bytes\n"
 
 test "diff lists the messages, and the list can be replayed" with scenarios {
   listing = """
     # message 1, 50 bytes
     announce 10.2.0.0/16 next-hop=192.0.2.1 path=64500,4200000000 origin=igp
-    # message 2, 53 bytes
-    withdraw 10.3.0.0/16
+    # message 2, 50 bytes
     announce 10.5.0.0/16 10.6.0.0/24 next-hop=192.0.2.1 path=64500 origin=igp
+    # message 3, 26 bytes
+    withdraw 10.3.0.0/16
 
     """
   with_tool(() => {
@@ -103,7 +104,8 @@ test "a long list replays to the plan too, and its summary adds up" with scenari
 
 test "diff saves the messages as bytes, which can be replayed" with scenarios {
   expected = update("", "40010100 40020a 0202 0000fbf4 fa56ea00 400304c0000201", "100a02")
-    + update("100a03", "40010100 400206 0201 0000fbf4 400304c0000201", "100a05 180a0600")
+    + update("", "40010100 400206 0201 0000fbf4 400304c0000201", "100a05 180a0600")
+    + update("100a03", "", "")
   with_tool(() => {
     expect run_command("diff session --plan plan -o out") == CommandResult { stderr: summary_line }
     expect read_file_bytes("out") == expected

@@ -126,7 +126,7 @@ pub fn messages(
 
   changes = differences.between(current, planned)
   var drafts = announce_all(changes.groups, terms, allows_as4_path)
-  add_withdrawals(edit drafts, changes.withdrawn, terms)
+  drafts.append(withdrawals(changes.withdrawn, terms))
   prove every draft in drafts { follows(draft, planned) }
   prove every block: Block {
     replayed(current.get(block), drafts, block) == planned.get(block)
@@ -156,6 +156,9 @@ fn announce_all(groups: [Announcement], terms: Terms, allows_as4_path: Bool) -> 
   }
 
   claim if succeeds and terms.width == :two and not allows_as4_path { all_two_byte(result) }
+  claim if succeeds {
+    every draft in result { draft.withdrawn.is_empty() }
+  }
 
   var drafts = List<Draft>()
   for group in groups {
@@ -221,37 +224,15 @@ fn announcements(attributes: Shared, group: [Block], terms: Terms) -> List<Draft
   drafts
 }
 
-// Withdrawals use the room that announcements have left, before they get messages of their own.
-// The last announcements are filled first, so that a block's replacement usually comes before it.
-fn add_withdrawals(edit drafts: List<Draft>, withdrawn: [Block], terms: Terms) {
-  claim if all_two_byte(old drafts) { all_two_byte(drafts) }
-  claim every planned: Table {
-    if all_follow(old drafts, planned, terms)
-        and (every block in withdrawn { not planned.has(block) }) {
-      all_follow(drafts, planned, terms)
-    }
+fn withdrawals(withdrawn: [Block], terms: Terms) -> List<Draft> {
+  claim every block: Block { mentions(result, block) == times_in(withdrawn, block) }
+  claim every draft in result {
+    draft.attributes is none
+      and draft.terms == terms
+      and every block in draft.withdrawn { withdrawn.has(block) }
   }
 
-  claim every block: Block {
-    mentions(drafts, block) == mentions(old drafts, block) + times_in(withdrawn, block)
-  }
-
-  var pool = Pool(withdrawn)
-  for at in reverse 0..drafts.size {
-    invariant every planned: Table {
-      if all_follow(old drafts, planned, terms)
-          and (every block in withdrawn { not planned.has(block) }) {
-        all_follow(drafts, planned, terms)
-      }
-    }
-
-    invariant every block: Block {
-      if pool.times(block) > 0 { withdrawn.has(block) }
-    }
-
-    drafts[at].withdraw(pool.take_fitting(drafts[at].room))
-  }
-
+  var pool = Pool(withdrawn), drafts = List<Draft>()
   while not pool.is_empty() {
     decreases pool.size()
     invariant every block: Block {
@@ -259,14 +240,15 @@ fn add_withdrawals(edit drafts: List<Draft>, withdrawn: [Block], terms: Terms) {
     }
 
     invariant every block: Block {
-      mentions(drafts, block) + pool.times(block)
-        == mentions(old drafts, block) + times_in(withdrawn, block)
+      mentions(drafts, block) + pool.times(block) == times_in(withdrawn, block)
     }
 
     var draft = Draft(terms)
     draft.withdraw(pool.take_fitting(draft.room))
     drafts.push(draft)
   }
+
+  drafts
 }
 
 // Returns the messages' bytes. It first replays them to the session, and panics unless they bring

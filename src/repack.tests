@@ -50,7 +50,7 @@ test "the messages reach the plan, mention only what changed, and waste no room"
 
     routes.apply(edit held, draft.update())
     for earlier in drafts[..at] {
-      if earlier.attributes == draft.attributes or draft.attributes is none {
+      if earlier.attributes == draft.attributes {
         blocks = if draft.attributes is none { draft.withdrawn } else { draft.announced }
         expect blocks.all(block => earlier.bytes().size + block.wire_size() > limit)
       }
@@ -102,10 +102,10 @@ test "a message is filled to its last byte, and one more block starts another" {
   expect messages(slash_24s(1019), Table(), standard, false).map(d => d.bytes().size) == [4095, 27]
 }
 
-test "a few withdrawals ride in the last announcement" {
+test "a block is withdrawn after both of its halves are announced" {
   current = parse_table("10.0.0.0/8 next-hop=1.1.1.1 path=1")
   planned = parse_table("10.0.0.0/9 next-hop=1.1.1.1 path=1\n10.128.0.0/9 next-hop=2.2.2.2 path=1")
-  expect messages(current, planned, standard, false).map(d => d.withdrawn.size) == [0, 1]
+  expect messages(current, planned, standard, false).map(d => d.withdrawn.size) == [0, 0, 1]
 }
 
 test "a route is refused just when it can't fit in a message" {
@@ -151,7 +151,7 @@ test "bytes that don't lead to the plan, or can't be read back, stop the run" {
   route_text.play(edit session, "open\nopen\nannounce 9.0.0.0/8 next-hop=1.1.1.1 path=1")
   planned = parse_table("10.0.0.0/8 next-hop=1.1.1.1 path=1")
   right = messages(session.table, planned, two_byte, false)
-  expect checked_bytes(right, session, planned) == right[0].bytes()
+  expect checked_bytes(right, session, planned) == right[0].bytes() + right[1].bytes()
 
   other_plan = parse_table("10.0.0.0/8 next-hop=1.1.1.1 path=1 med=0")
   (wrong, reason) = each(
