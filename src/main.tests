@@ -211,3 +211,11 @@ test "no block is withdrawn before its replacement, in the list or in the bytes"
     expect read_file_bytes("out") == stream
   })
 }
+
+test "an empty plan is refused" with scenarios {
+  with_tool(() => {
+    write_file("session", three_routes)
+    expect run_command("diff session --plan -", input: "")
+      == refused("-: it has no routes; see --allow-empty-plan")
+  })
+}

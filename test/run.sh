@@ -35,3 +35,8 @@ expect_text err 'a pipe can be only one of the inputs'
 printf '11.0.0.0/8 next-hop=192.0.2.1 path=64500\n' > plan
 expect_exit 2 "$PROGRAM" diff session --plan - --out plan < plan
 expect_text plan '11.0.0.0/8'
+
+# A program that fails leaves its pipe empty.
+"$PROGRAM" table missing 2> /dev/null | expect_exit 1 "$PROGRAM" diff session --plan -
+expect_text err --allow-empty-plan
+test ! -s out
