@@ -34,9 +34,10 @@ type Command =
   | diff(sessions: SessionFiles, Diff)  // list or save the messages that take it to a planned table
 
 data Diff {
-  plan: cli.FileOrDash,  // the planned table
-  out: cli.FileOrDash?,  // write the messages here as BGP bytes, and don't list them
-  as4_path: Bool,        // on a two-byte session, send four-byte numbers in AS4_PATH
+  plan: cli.FileOrDash,    // the planned table
+  out: cli.FileOrDash?,    // write the messages here as BGP bytes, and don't list them
+  as4_path: Bool,          // on a two-byte session, send four-byte numbers in AS4_PATH
+  allow_empty_plan: Bool,  // accept a plan with no routes, which withdraws everything
 }
 
 // The files of one session, in order.
@@ -125,6 +126,9 @@ fn diff(files: SessionFiles, options: Diff) {
       and identical(to, plan)
       and allows_as4_path == options.as4_path
   }
+
+  // An empty plan withdraws nothing unless the user asked for that.
+  claim before repack.messages(_, to, _, _) { options.allow_empty_plan or not to.is_empty() }
 
   claim before repack.checked_bytes(checked, start, goal) {
     last repack.messages(_, to, _, _) returned chosen

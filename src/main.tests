@@ -219,3 +219,44 @@ test "an empty plan is refused" with scenarios {
       == refused("-: it has no routes; see --allow-empty-plan")
   })
 }
+
+// Lines that give a plan no route.
+table Filler    | text: Str {
+  empty         | "\n"
+  blank         | " \t\r\n"
+  comment       | "# The site closes.\n"
+  commented_out | " # 10.0.0.0/8 next-hop=10.0.0.1 path=1"
+}
+
+test "a plan with no routes is used just when that's asked for" (lines: List<Filler>)
+    with scenarios {
+  plan = lines.map(line => line.text).join("")
+  everything = "# message 1, 35 bytes\nwithdraw 192.0.2.0/24 198.51.100.0/24 203.0.113.0/24\n"
+  with_tool(() => {
+    write_file("plan", plan)
+    write_file("out", "old")
+    for (session, listing) in [(three_routes, everything), ("open\nopen", "")] {
+      write_file("session", session)
+      for name in ["plan", "-"] {
+        for options in ["", "-o out", "-o new", "-o -", "--as4-path"] {
+          expect run_command("diff session --plan {name} {options}", input: plan)
+            == refused("{name}: it has no routes; see --allow-empty-plan")
+        }
+
+        allowed = run_command("diff session --plan {name} --allow-empty-plan", input: plan)
+        expect allowed.exit_code == 0 and allowed.stdout == listing
+      }
+    }
+
+    expect read_file("out") == "old" and read_file("new") is none
+  })
+}
+
+test "--allow-empty-plan changes nothing for any other plan" with scenarios {
+  (session, plan) = (each(session_text, "open\nopen", ""), each(plan_text, "10.0.0.0/8"))
+  with_tool(() => {
+    write_file("session", session)
+    expect run_command("diff session --plan - --allow-empty-plan", input: plan)
+      == run_command("diff session --plan -", input: plan)
+  })
+}
