@@ -6,9 +6,6 @@
   plan that needs one announced on such a session is refused, unless `--as4-path` asks for it.
 - **Which way do a saved session's updates go?** BGP messages don't name their sender. A session is
   taken to hold both sides' OPENs, and only the UPDATEs that were sent to the neighbor.
-- **Should an empty plan need a flag?** It withdraws everything, and a program that fails while piping
-  in a plan leaves one: `repack table missing | repack diff session --plan -` exits with 0. The
-  alternative is to refuse a plan with no routes unless an option asks for it.
 - **Should a plan be refused for values that a router would reject?** `path=0`, `next-hop=0.0.0.0` and
   a standard attribute in `others` with the wrong flags or length, such as `9:c0:aa`, are all sent as
   written. A real neighbor would drop the route or the session, and so not reach the planned table.
@@ -24,6 +21,7 @@
 5. No message is larger than the session's size limit.
 6. A damaged session or plan is refused, and nothing is written.
 7. No block is withdrawn until every announcement has been sent, and no message does both.
+8. An empty plan withdraws nothing unless `--allow-empty-plan` asks for that.
 
 ## Other rules
 - A table is what the neighbor was told, before its own policy. Nothing checks for loops, a reachable

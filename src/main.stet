@@ -95,8 +95,7 @@ fn read_plan(file: cli.FileOrDash) -> Table {
 fn stat_of(input: cli.FileOrDash) -> io.Stat? { io.stat(input.path() else "/dev/stdin") }
 
 fn check_files(inputs: [cli.FileOrDash], out: Path?) {
-  // A second read of standard input or a pipe would find it empty, and an empty plan withdraws
-  // everything.
+  // A second read of standard input or a pipe would find it empty.
   if inputs.count(input => input.path() is none) > 1 {
     fail cli.invalid("repack", "only one input can be -")
   }
@@ -150,6 +149,12 @@ fn diff(files: SessionFiles, options: Diff) {
   check_files(files + [options.plan], options.out?.path())
   (session, terms) = read_session(files)
   planned = read_plan(options.plan)
+
+  // A program that fails while piping in a plan leaves an empty one.
+  if planned.is_empty() and not options.allow_empty_plan {
+    fail Refusal { reason: "{options.plan.text()}: it has no routes; see --allow-empty-plan" }
+  }
+
   drafts = repack.messages(session.table, planned, terms, options.as4_path) catch e {
     fail Refusal { reason: "{e}" }
   }

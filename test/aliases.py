@@ -92,7 +92,7 @@ def any_other_output_is_written():
         assert read("saved") == expected
 
     # A device, such as a terminal, loses nothing by being both read and written.
-    run("diff session --plan - -o /dev/null", stdin=subprocess.DEVNULL, check=True)
+    run("diff session --plan - --allow-empty-plan -o /dev/null", stdin=subprocess.DEVNULL, check=True)
 
 
 write("session", SESSION)
