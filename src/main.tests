@@ -260,3 +260,79 @@ test "--allow-empty-plan changes nothing for any other plan" with scenarios {
       == run_command("diff session --plan -", input: plan)
   })
 }
+
+test "a new or changed route that a router would reject is refused" with scenarios {
+  no_routes = "open four-byte-as\nopen four-byte-as"
+  bad_route = "192.0.2.0/24 next-hop=0.0.0.0 path=64500 origin=igp"
+  good = "next-hop=10.0.0.1 path=64500"
+  (session, plan, block, attribute): (Text, Text, Str, Str) = each(
+    (no_routes, "192.0.2.0/24 next-hop=0.0.0.0 path=1", "192.0.2.0/24", "next-hop"),
+    ("{no_routes}\nannounce {bad_route}", "{bad_route} med=5", "192.0.2.0/24", "next-hop"),
+    (
+      three_routes,
+      "192.0.2.0/24 {good}\n198.51.100.0/24 {good},\{0,64501}\n203.0.113.0/24 {good}",
+      "198.51.100.0/24",
+      "path",
+    ),
+    (no_routes, "192.0.2.0/24 {good} aggregator=0:10.0.0.1", "192.0.2.0/24", "aggregator"),
+    (no_routes, "192.0.2.0/24 {good} others=9:c0:aa", "192.0.2.0/24", "others"),
+    // Of two blocks with the same attributes, only the new one is at fault.
+    (
+      "{no_routes}\nannounce {bad_route}",
+      "203.0.113.0/24 {bad_route}",
+      "203.0.113.0/24",
+      "next-hop",
+    ),
+  )
+  with_tool(() => {
+    write_file("session", session)
+    write_file("out", "old")
+    for options in ["", "-o out", "-o -", "--as4-path", "--allow-empty-plan"] {
+      result = run_command("diff session --plan - {options}", input: plan)
+      expect result.exit_code == 1 and result.stdout == ""
+      expect result.stderr.contains(block) and result.stderr.contains("`{attribute}`")
+    }
+
+    expect read_file("out") == "old"
+  })
+}
+
+test "a route that a router would reject may be held, printed, kept and withdrawn" with scenarios {
+  bad = "next-hop=0.0.0.0 path=0 origin=igp"
+  added = "203.0.113.0/24 next-hop=10.0.0.1 path=64500 origin=igp"
+  listing = """
+    # message 1, 47 bytes
+    announce {added}
+    # message 2, 27 bytes
+    withdraw 198.51.100.0/24
+
+    """
+  with_tool(() => {
+    write_file(
+      "session",
+      "open four-byte-as\nopen four-byte-as\nannounce 192.0.2.0/24 198.51.100.0/24 {bad}",
+    )
+    expect run_command("table session").stdout
+      .ends_with("192.0.2.0/24 {bad}\n198.51.100.0/24 {bad}\n")
+    listed = run_command("diff session --plan -", input: "192.0.2.0/24 {bad}\n{added}")
+    expect listed.exit_code == 0 and listed.stdout == listing
+  })
+}
+
+test "odd values that aren't ruled out are announced" with scenarios {
+  first = "0.0.0.0/0 next-hop=223.255.255.255 path= origin=igp communities=0:0"
+  second = "192.0.2.0/24 next-hop=240.0.0.1 path=64500 origin=igp"
+    + " others=9:80:0a000001,10:80:0a0000020a000003,35:e0:0000fbf4,200:c0:aa"
+  listing = """
+    # message 1, 45 bytes
+    announce {first}
+    # message 2, 76 bytes
+    announce {second}
+
+    """
+  with_tool(() => {
+    write_file("session", "open four-byte-as\nopen four-byte-as")
+    listed = run_command("diff session --plan -", input: "{first}\n{second}")
+    expect listed.exit_code == 0 and listed.stdout == listing
+  })
+}
