@@ -1,6 +1,6 @@
 // Works out the messages that move a neighbor from one table to another.
 import ./as4
-import ./attributes { has_two_byte_numbers }
+import ./attributes { Opaque, has_two_byte_numbers }
 import ./blocks { Block, times_in }
 import ./decode
 import ./differences { is_planned, times_announced }
@@ -14,6 +14,10 @@ pub table Obstacle | message: Str {
   too_large        | "its attributes leave no room for it in a message"
   wide_number      | "it has a four-byte network number, which the two sides didn't both offer; see --as4-path"
   confederation    | "AS4_PATH can't carry its confederation hops"
+  bad_next_hop     | "a router would reject the address in its `next-hop`"
+  bad_path         | "a router would reject the network number 0 in its `path`"
+  bad_aggregator   | "a router would reject the network number 0 in its `aggregator`"
+  bad_others       | "a router would reject the flags or length of code 9, 10 or 35 in its `others`"
 }
 
 // A planned route that this session can't announce.
@@ -37,7 +41,9 @@ spec fn fits_alone(block: Block, route: Shared, terms: Terms) -> Bool {
 }
 
 spec fn can_send(block: Block, route: Shared, terms: Terms, allows_as4_path: Bool) -> Bool {
-  has_usable_numbers(route, terms, allows_as4_path) and fits_alone(block, route, terms)
+  value_obstacle(route) is none
+    and has_usable_numbers(route, terms, allows_as4_path)
+    and fits_alone(block, route, terms)
 }
 
 // How many times the messages announce or withdraw a block.
@@ -59,6 +65,12 @@ spec fn all_follow(drafts: [Draft], planned: Table, terms: Terms) -> Bool {
 spec fn all_two_byte(drafts: [Draft]) -> Bool {
   every draft in drafts {
     if draft.attributes is some(route) { has_two_byte_numbers(route.value) }
+  }
+}
+
+spec fn all_acceptable(drafts: [Draft]) -> Bool {
+  every draft in drafts {
+    if draft.attributes is some(route) { value_obstacle(route) is none }
   }
 }
 
@@ -121,6 +133,9 @@ pub fn messages(
   // Blocks share a message only if the plan gives them the same attributes.
   claim if succeeds { all_follow(result, planned, terms) }
 
+  // No announcement has a value that a router would reject.
+  claim if succeeds { all_acceptable(result) }
+
   // A two-byte session isn't told a four-byte number unless the user asked for that.
   claim if succeeds and terms.width == :two and not allows_as4_path { all_two_byte(result) }
 
@@ -174,6 +189,29 @@ fn announce_all(groups: [Announcement], terms: Terms, allows_as4_path: Bool) -> 
 
 fn first_unsendable(group: [Block], obstacle: Obstacle) -> Unsendable {
   Unsendable { block: group.first() else panic("a group has a block"), obstacle }
+}
+
+// Looks for a value that would make a router drop the route. It knows only those in README.md.
+fn value_obstacle(route: Shared) -> Obstacle? {
+  if is_bad_next_hop(route.next_hop) { return :bad_next_hop }
+  if route.path.any(hop => hop.networks().has(0)) { return :bad_path }
+  if route.aggregator is some(by) and by.network == 0 { return :bad_aggregator }
+  if route.others.items.all(is_well_formed) { none } else { :bad_others }
+}
+
+// 0.0.0.0/8, loopback, multicast and broadcast addresses can't be a router's.
+fn is_bad_next_hop(address: u32) -> Bool {
+  (address >> 24) is 0 | 127 | 224..=239 or address == 0xffff_ffff
+}
+
+fn is_well_formed(other: Opaque) -> Bool {
+  size = other.value.size
+  match other.code {
+    9 => other.flags == 0x80 and size == 4                    // ORIGINATOR_ID (RFC 4456)
+    10 => other.flags == 0x80 and size > 0 and size % 4 == 0  // CLUSTER_LIST (RFC 4456)
+    35 => other.flags is 0xc0 | 0xe0 and size == 4            // Only to Customer (RFC 9234)
+    else => true
+  }
 }
 
 fn number_obstacle(attributes: Shared, terms: Terms, allows_as4_path: Bool) -> Obstacle? {

@@ -89,7 +89,7 @@ test "equal tables need no messages" (entries: List<Entry>) {
 }
 
 fn slash_24s(count: Size) -> Table {
-  attributes = Frozen.of(Attributes { path: [:network(1), :network(2)], next_hop: 1 })
+  attributes = Frozen.of(Attributes { path: [:network(1), :network(2)], next_hop: 1 << 24 })
   Map.of_pairs(List.filled_by(count, i => (Block.containing(u32(i) << 8, 24), attributes)))
 }
 
@@ -142,6 +142,75 @@ test "a confederation's hops that AS4_PATH would lose are refused" {
   expect messages(Table(), planned, two_byte, true) fails Unsendable {
     obstacle: :confederation,
     ..,
+  }
+}
+
+// On a session of either width, a route with these attributes meets just this obstacle if it's new
+// or changed, and none if it's kept, replaced or withdrawn.
+fn expect_obstacle(words: Str, expected: Obstacle?) {
+  tried = parse_table("10.0.0.0/8 {words}")
+  sound = parse_table("10.0.0.0/8 {Route.with_med.text}")
+  for terms in [standard, two_byte] {
+    for current in [Table(), sound] {
+      expect (words, obstacle_between(current, tried, terms)) == (words, expected)
+    }
+
+    for planned in [Table(), sound, tried] {
+      expect obstacle_between(tried, planned, terms) is none
+    }
+  }
+}
+
+fn obstacle_between(current: Table, planned: Table, terms: Terms) -> Obstacle? {
+  _ = messages(current, planned, terms, true) catch e { return e.obstacle }
+  none
+}
+
+test "a next hop is refused just if it's in a block that's ruled out" {
+  ruled_out =
+    ["0.0.0.0/8", "127.0.0.0/8", "224.0.0.0/4", "255.255.255.255/32"].filter_map(Block.parse)
+  for first in 0..=255 {
+    for rest in ["0.0.0", "0.0.1", "127.224.0", "255.255.254", "255.255.255"] {
+      address = blocks.parse_address("{first}.{rest}") else panic("bad address")
+      is_bad = ruled_out.any(block => Block.containing(address, block.length) == block)
+      expect_obstacle("next-hop={first}.{rest} path=1", if is_bad { :bad_next_hop } else { none })
+    }
+  }
+}
+
+test "a network number is refused just if it's 0, in any kind of hop or in the aggregator" {
+  number = each(0, 1, 256, 23456, 65535)
+  for hop in ["{number}", "({number})", "\{{number}}", "\{7,{number}}", "[{number},7]"] {
+    for path in [hop, "{hop},8", "8,{hop},9", "8,{hop}"] {
+      expect_obstacle("next-hop=1.1.1.1 path={path}", if number == 0 { :bad_path } else { none })
+    }
+  }
+
+  expect_obstacle(
+    "next-hop=1.1.1.1 path=65536,4294967295 aggregator={number}:{each("0.0.0.0", "1.1.1.1")}",
+    if number == 0 { :bad_aggregator } else { none },
+  )
+}
+
+test "in others, just codes 9, 10 and 35 are held to their flags and lengths" {
+  allowed: List<(Int, Str, Int)> = [
+    (9, "80", 4),
+    (10, "80", 4),
+    (10, "80", 8),
+    (10, "80", 260),
+    (35, "c0", 4),
+    (35, "e0", 4),
+  ]
+  (flags, size) = (each("80", "c0", "e0"), each(0, 1, 2, 3, 4, 5, 6, 8, 260))
+  for code in 0..=255 {
+    if code is 1..=8 | 14..=18 | 32 { continue }  // These can't be in `others`.
+    is_bad = code is 9 | 10 | 35 and not allowed.has((code, flags, size))
+    other = "{code}:{flags}:{"00".repeat(size)}"
+    others = if code == 20 { other } else { "{other},20:c0:aa" }
+    expect_obstacle(
+      "next-hop=1.1.1.1 path=1 others={others}",
+      if is_bad { :bad_others } else { none },
+    )
   }
 }
 

@@ -5,6 +5,7 @@ It saves a session, plans some changes, and replays what the built program write
 as large as the Internet's IPv4 table.
 """
 import collections
+import ipaddress
 import itertools
 import os
 import random
@@ -14,6 +15,10 @@ import subprocess
 
 AS_TRANS = 23456
 SET, SEQUENCE, CONFED_SEQUENCE, CONFED_SET = 1, 2, 3, 4
+BAD_NEXT_HOPS = [
+    ipaddress.IPv4Network(block)
+    for block in ["0.0.0.0/8", "127.0.0.0/8", "224.0.0.0/4", "255.255.255.255/32"]
+]
 
 # A path is a tuple of hops, each a segment type and its numbers. Sets of any kind are sorted.
 Route = collections.namedtuple(
@@ -166,7 +171,7 @@ def some(rng, counts, draw):
 def usual_route(rng):
     path = tuple((SEQUENCE, (rng.randrange(1, 70_000),)) for _ in range(rng.randint(1, 6)))
     communities = some(rng, range(4), lambda: rng.getrandbits(32))
-    return Route(path, rng.randint(1, 3), rng.choice([None, 0, 10]), communities)
+    return Route(path, 0x0A000000 + rng.randint(1, 3), rng.choice([None, 0, 10]), communities)
 
 
 def any_route(rng, widest=(1 << 32) - 1):
@@ -190,7 +195,7 @@ def any_route(rng, widest=(1 << 32) - 1):
     path = hops(CONFED_SEQUENCE, CONFED_SET, rng.choice([0, 0, 1, 4]), 65535)
     top = rng.choice([65535, widest])
     path += hops(SEQUENCE, SET, rng.choice([0, 1, 2, 5, 8, 63, 64, 255, 256]), top)
-    codes = some(rng, [0, 1, 4], lambda: rng.choice([0, 9, 10, 13, 19, 31, 33, 128, 255]))
+    codes = some(rng, [0, 1, 4], lambda: rng.choice([0, 9, 10, 13, 19, 31, 33, 35, 128, 255]))
     return Route(
         path,
         word(),
@@ -203,7 +208,7 @@ def any_route(rng, widest=(1 << 32) - 1):
         extended=some(rng, [0, 1, 3], lambda: rng.getrandbits(64)),
         large=some(rng, [0, 1, 3], lambda: (word(), word(), word())),
         others=tuple(
-            (code, rng.choice([0x80, 0xC0, 0xE0]), rng.randbytes(rng.choice([0, 3, 255, 256])))
+            (code, rng.choice([0x80, 0xC0, 0xE0]), rng.randbytes(rng.choice([0, 3, 4, 255, 256])))
             for code in codes
         ),
     )
@@ -211,6 +216,27 @@ def any_route(rng, widest=(1 << 32) - 1):
 
 def two_byte_route(rng):
     return any_route(rng, widest=65535)
+
+
+def is_well_formed(code, flags, value):
+    allowed = {
+        9: [(0x80, 4)],
+        10: [(0x80, size) for size in range(4, len(value) + 1, 4)],
+        35: [(0xC0, 4), (0xE0, 4)],
+    }
+    return code not in allowed or (flags, len(value)) in allowed[code]
+
+
+def mended(route):
+    """Returns the route without any value that README.md rules out."""
+    path = tuple((kind, tuple(sorted({n or 1 for n in numbers}))) for kind, numbers in route.path)
+    is_bad = any(ipaddress.IPv4Address(route.next_hop) in block for block in BAD_NEXT_HOPS)
+    return route._replace(
+        path=path,
+        next_hop=0xFFFFFFFE if is_bad else route.next_hop,
+        aggregator=route.aggregator and (route.aggregator[0] or 1, route.aggregator[1]),
+        others=tuple(other for other in route.others if is_well_formed(*other)),
+    )
 
 
 def random_block(rng):
@@ -232,10 +258,13 @@ def check(first, second, block_count, route_count, random_route):
     four_byte = first[0] and second[0]
     limit = 65535 if first[1] and second[1] else 4096
     routes = [random_route(rng) for _ in range(route_count)]
+    # The neighbor may hold and keep any route, but is told only sound ones.
+    sound = [mended(route) for route in routes]
+    routes += sound
     held = {random_block(rng): rng.choice(routes) for _ in range(block_count)}
     planned = {block: route for block, route in held.items() if rng.random() < 0.8}
-    planned.update((block, rng.choice(routes)) for block in held if rng.random() < 0.1)
-    planned.update((random_block(rng), rng.choice(routes)) for _ in range(block_count // 5))
+    planned.update((block, rng.choice(sound)) for block in held if rng.random() < 0.1)
+    planned.update((random_block(rng), rng.choice(sound)) for _ in range(block_count // 5))
 
     with open("session", "wb") as file:
         file.write(open_message(1, *first) + open_message(2, *second) + message(4, b""))
@@ -269,6 +298,31 @@ def check(first, second, block_count, route_count, random_route):
     for line, block in zip(lines[:5000], sorted(planned)):
         assert line == plan_line(planned[block], [block]), line
 
+
+def check_refusals(route_count):
+    """Plans each drawn value that's ruled out, in a route that has no other."""
+    rng = random.Random(route_count)
+    with open("session", "wb") as file:
+        file.write(open_message(1, True, True) + open_message(2, True, True))
+    command = [os.environ["PROGRAM"], "diff", "session", "--plan", "-", "-o", "-"]
+    tried = set()
+    for _ in range(route_count):
+        route = any_route(rng)
+        sound = mended(route)
+        for field, value in route._asdict().items():
+            if value == getattr(sound, field):
+                continue
+            plan = plan_line(sound, [(9 << 24, 8), (11 << 24, 8)])
+            plan += plan_line(sound._replace(**{field: value}), [(10 << 24, 8)])
+            result = subprocess.run(command, input=plan.encode(), capture_output=True)
+            assert (result.returncode, result.stdout) == (1, b""), f"a bad {field} wasn't refused"
+            name = field.replace("_", "-")
+            assert b"10.0.0.0/8" in result.stderr and f"`{name}`".encode() in result.stderr, result
+            tried.add(name)
+    assert tried == {"next-hop", "path", "aggregator", "others"}
+
+
+check_refusals(100)
 
 # An offer is (four-byte numbers, extended messages).
 for first, second in itertools.product([(False, True), (True, False), (True, True)], repeat=2):
