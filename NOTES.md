@@ -6,9 +6,6 @@
   plan that needs one announced on such a session is refused, unless `--as4-path` asks for it.
 - **Which way do a saved session's updates go?** BGP messages don't name their sender. A session is
   taken to hold both sides' OPENs, and only the UPDATEs that were sent to the neighbor.
-- **Should a plan be refused for values that a router would reject?** `path=0`, `next-hop=0.0.0.0` and
-  a standard attribute in `others` with the wrong flags or length, such as `9:c0:aa`, are all sent as
-  written. A real neighbor would drop the route or the session, and so not reach the planned table.
 - **Should more real captures be read?** A session is refused if it has any IPv6 UPDATE, even an
   end-of-table marker, or a message of over 4096 bytes when only its receiver offered extended
   messages, which RFC 8654 allows. The first could be skipped, and the second read.
@@ -22,6 +19,7 @@
 6. A damaged session or plan is refused, and nothing is written.
 7. No block is withdrawn until every announcement has been sent, and no message does both.
 8. An empty plan withdraws nothing unless `--allow-empty-plan` asks for that.
+9. No announcement carries a `next-hop`, `path`, `aggregator` or `others` that README.md rules out.
 
 ## Other rules
 - A table is what the neighbor was told, before its own policy. Nothing checks for loops, a reachable

@@ -171,15 +171,16 @@ fn announce_all(groups: [Announcement], terms: Terms, allows_as4_path: Bool) -> 
   }
 
   claim if succeeds and terms.width == :two and not allows_as4_path { all_two_byte(result) }
+  claim if succeeds { all_acceptable(result) }
   claim if succeeds {
     every draft in result { draft.withdrawn.is_empty() }
   }
 
   var drafts = List<Draft>()
   for group in groups {
-    if number_obstacle(group.attributes, terms, allows_as4_path) is some(obstacle) {
-      fail first_unsendable(group.blocks, obstacle)
-    }
+    found = value_obstacle(group.attributes)
+      else number_obstacle(group.attributes, terms, allows_as4_path)
+    if found is some(obstacle) { fail first_unsendable(group.blocks, obstacle) }
 
     drafts.append(announcements(group.attributes, group.blocks, terms))
   }
