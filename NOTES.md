@@ -1,15 +1,5 @@
 # Notes
 
-## Open questions
-- **May a four-byte number travel in AS4_PATH when only one side offered four-byte numbers?** Routers
-  do that (RFC 6793), but SPEC.md says such numbers are used only when both sides offered them. So a
-  plan that needs one announced on such a session is refused, unless `--as4-path` asks for it.
-- **Which way do a saved session's updates go?** BGP messages don't name their sender. A session is
-  taken to hold both sides' OPENs, and only the UPDATEs that were sent to the neighbor.
-- **Should more real captures be read?** A session is refused if it has any IPv6 UPDATE, even an
-  end-of-table marker, or a message of over 4096 bytes when only its receiver offered extended
-  messages, which RFC 8654 allows. The first could be skipped, and the second read.
-
 ## Rules that must always hold
 1. A neighbor that replays the output ends up with exactly the planned table.
 2. A route that hasn't changed is never announced again, and no block is mentioned twice.
@@ -22,6 +12,11 @@
 9. No announcement carries a `next-hop`, `path`, `aggregator` or `others` that README.md rules out.
 
 ## Other rules
+- `--as4-path` has to be asked for. Without it, no four-byte number travels in AS4_PATH.
+- A session holds both sides' OPENs, and only the UPDATEs that were sent to the neighbor. BGP messages
+  don't name their sender, so one that went the other way can't be noticed.
+- A session is refused for any IPv6 UPDATE, even an end-of-table marker, or for a message of over 4096
+  bytes unless both sides offered extended messages.
 - A table is what the neighbor was told, before its own policy. Nothing checks for loops, a reachable
   next hop, or whether LOCAL_PREF suits the session.
 - These don't make a route differ: the order of attributes, how a path is cut into sequences, the
