@@ -1,15 +1,27 @@
 # Notes
 
+## Open question
+- Should a run that's refused still withdraw a withheld route that the neighbor holds? For now it
+  writes nothing, as any refusal does, so the route stays until a run succeeds. That includes a plan
+  whose routes are all withheld, which needs `--allow-empty-plan`.
+
 ## Rules that must always hold
-1. A neighbor that replays the output ends up with exactly the planned table.
+1. A neighbor that replays the output ends up with exactly the planned table. With `--policy`, that's
+   just the accepted routes, as rewritten, so the same plan and policy then send nothing.
 2. A route that hasn't changed is never announced again, and no block is mentioned twice.
 3. Network numbers are four bytes wide only when both sides offered that.
 4. Blocks share an announcement only if all their attributes match.
 5. No message is larger than the session's size limit.
-6. A damaged session or plan is refused, and nothing is written.
+6. A damaged session, plan or policy is refused, and nothing is written, even if the damage is in a
+   route that would be rejected or a rule that matches nothing.
 7. No block is withdrawn until every announcement has been sent, and no message does both.
-8. An empty plan withdraws nothing unless `--allow-empty-plan` asks for that.
+8. An empty plan, or one that a policy leaves empty, withdraws nothing unless `--allow-empty-plan`
+   asks for that.
 9. No announcement carries a `next-hop`, `path`, `aggregator` or `others` that README.md rules out.
+10. A route that the plan marks no-advertise, or no-export if the neighbor is external, is never
+    announced or left with the neighbor, whatever a policy's rules say.
+11. Every announcement to an `external N` neighbor has a path that begins with N, no confederation hop
+    and no `local-pref`.
 
 ## Other rules
 - `--as4-path` has to be asked for. Without it, no four-byte number travels in AS4_PATH.
@@ -41,3 +53,13 @@
 - Standard input or a pipe can be only one of the inputs, by whatever names.
 - `--out` is replaced whole or not at all, and can't be a file that's an input, even by a link or
   through standard input. A file that another program pipes in can't be recognized.
+- A policy may have no rules, and then every route is rejected. One with no `internal` or `external N`
+  line is refused, even with `--allow-empty-plan`.
+- A policy's list may repeat an item or have items that overlap. `prepend` keeps its order and repeats.
+- An action such as `next-hop=0.0.0.0` or `prepend=0` isn't a mistake in the policy. It's refused when
+  a new or changed route would be sent with it.
+- A path that ends with a set matches no `from` item. Nor does one that ends with a confederation's
+  hop, unless all its hops are a confederation's, which is `local`.
+- Each block is judged by itself, so withholding one doesn't withhold another that's inside it.
+- `community`, `remove-communities` and `add-communities` don't look at large or extended communities.
+- The report counts the plan's blocks, whether or not they've changed. The summary counts the result's.
