@@ -6,6 +6,8 @@ import io
 import system
 import ./decode
 import ./encode { Draft }
+import ./policies { Policy }
+import ./policy_text
 import ./repack
 import ./route_text
 import ./routes { Table }
@@ -16,6 +18,7 @@ spec fn is_undamaged() -> Bool {
   decode.play never failed
     and route_text.play never failed
     and route_text.parse_table never failed
+    and policy_text.parse never failed
     and io.Reader.read_all never failed
 }
 
@@ -34,10 +37,12 @@ type Command =
   | diff(sessions: SessionFiles, Diff)  // list or save the messages that take it to a planned table
 
 data Diff {
-  plan: cli.FileOrDash,    // the planned table
-  out: cli.FileOrDash?,    // write the messages here as BGP bytes, and don't list them
-  as4_path: Bool,          // on a two-byte session, send four-byte numbers in AS4_PATH
-  allow_empty_plan: Bool,  // accept a plan with no routes, which withdraws everything
+  plan: cli.FileOrDash,     // the planned table
+  policy: cli.FileOrDash?,  // the rules that choose and rewrite the plan's routes for this neighbor
+  out: cli.FileOrDash?,     // write the messages here as BGP bytes, and don't list them
+  as4_path: Bool,           // on a two-byte session, send four-byte numbers in AS4_PATH
+  // accept a plan with no routes, or none that the policy accepts, which withdraws everything
+  allow_empty_plan: Bool,
 }
 
 // The files of one session, in order.
@@ -85,10 +90,39 @@ fn print_table(files: SessionFiles) {
   })
 }
 
+fn read_text(file: cli.FileOrDash) -> Text {
+  read_input(file).into_text() else fail Refusal { reason: "{file.text()}: it isn't text" }
+}
+
 fn read_plan(file: cli.FileOrDash) -> Table {
-  contents = read_input(file)
-  text = contents.utf8() else fail Refusal { reason: "{file.text()}: it isn't text" }
+  text = read_text(file)
   route_text.parse_table(text) catch e { fail Refusal { reason: "{file.text()}: {e}" } }
+}
+
+fn read_policy(file: cli.FileOrDash) -> Policy {
+  text = read_text(file)
+  found = policy_text.parse(text) catch e { fail Refusal { reason: "{file.text()}: {e}" } }
+  found else fail Refusal { reason: "{file.text()}: it has no `internal` or `external N` line" }
+}
+
+// Returns the table that the neighbor should hold, and any policy's report.
+fn read_goal(options: Diff) -> (Table, Text) {
+  plan = read_plan(options.plan)
+
+  // A program that fails while piping in a plan leaves an empty one.
+  if plan.is_empty() and not options.allow_empty_plan {
+    fail Refusal { reason: "{options.plan.text()}: it has no routes; see --allow-empty-plan" }
+  }
+
+  file = options.policy else return (plan, "")
+  policy = read_policy(file)
+  export = policies.export(policy, plan)
+  if export.table.is_empty() and not options.allow_empty_plan {
+    fail Refusal { reason: "{file.text()}: it accepts no routes; see --allow-empty-plan" }
+  }
+
+  report = policy_text.report(policy, export)
+  (take export.table, report)
 }
 
 // Says which file or pipe an input is, however it was named.
@@ -116,17 +150,29 @@ fn check_files(inputs: [cli.FileOrDash], out: Path?) {
 }
 
 fn diff(files: SessionFiles, options: Diff) {
-  // The messages go from the session that was read to the plan that was read, on its terms.
-  claim before repack.messages(from, to, sent_terms, allows_as4_path) {
+  // The messages go from the session that was read, on its terms.
+  claim before repack.messages(from, _, sent_terms, allows_as4_path) {
     last read_session returned (opened, _)
       and identical(from, opened.table)
       and opened.stage == :established(sent_terms)
-      and last read_plan returned plan
-      and identical(to, plan)
       and allows_as4_path == options.as4_path
   }
 
-  // An empty plan withdraws nothing unless the user asked for that.
+  // They go to the plan that was read, or to what the policy that was read makes of it.
+  claim before repack.messages(_, to, _, _) {
+    last read_plan returned plan
+      and if options.policy is none {
+        identical(to, plan)
+      } else {
+        last read_policy returned policy
+          and last policies.export(applied, given) returned export
+          and identical(applied, policy)
+          and identical(given, plan)
+          and identical(to, export.table)
+      }
+  }
+
+  // An empty table withdraws nothing unless the user asked for that.
   claim before repack.messages(_, to, _, _) { options.allow_empty_plan or not to.is_empty() }
 
   claim before repack.checked_bytes(checked, start, goal) {
@@ -146,15 +192,12 @@ fn diff(files: SessionFiles, options: Diff) {
     last repack.checked_bytes(checked, _, _) returned _ and identical(listed, checked)
   }
 
-  check_files(files + [options.plan], options.out?.path())
+  var inputs = files + [options.plan]
+  if options.policy is some(file) { inputs.push(file) }
+  check_files(inputs, options.out?.path())
+
   (session, terms) = read_session(files)
-  planned = read_plan(options.plan)
-
-  // A program that fails while piping in a plan leaves an empty one.
-  if planned.is_empty() and not options.allow_empty_plan {
-    fail Refusal { reason: "{options.plan.text()}: it has no routes; see --allow-empty-plan" }
-  }
-
+  (planned, report) = read_goal(options)
   drafts = repack.messages(session.table, planned, terms, options.as4_path) catch e {
     fail Refusal { reason: "{e}" }
   }
@@ -162,7 +205,7 @@ fn diff(files: SessionFiles, options: Diff) {
   stream = repack.checked_bytes(drafts, session, planned)
   if options.out is some(out) { save(out, stream) } else { list(drafts) }
 
-  io.print_error("{summary(drafts, planned, stream.size)}; {terms}")
+  io.print_error("{report}{summary(drafts, planned, stream.size)}; {terms}")
 }
 
 fn save(out: cli.FileOrDash, stream: [u8]) { io.save_or_print(out.path(), add => add(stream)) }

@@ -336,3 +336,95 @@ test "odd values that aren't ruled out are announced" with scenarios {
     expect listed.exit_code == 0 and listed.stdout == listing
   })
 }
+
+// ## With a policy
+
+const no_routes_held = "open four-byte-as\nopen four-byte-as\n"
+
+// Lists the messages. It also saves and replays them, and expects a second run to send nothing.
+fn diff_with_policy(session: Str, plan: Str, policy: Str, options: Str = "") -> CommandResult {
+  write_file("session", session)
+  write_file("plan", plan)
+  write_file("policy", policy)
+  write_file("out", "old")
+  listed = run_command("diff session --plan plan --policy policy {options}")
+  saved = run_command("diff session --plan plan --policy - -o out {options}", input: policy)
+  expect saved.exit_code == listed.exit_code and saved.stdout == ""
+  if listed.exit_code == 0 {
+    again = run_command("diff session out --plan plan --policy policy {options}")
+    expect saved.stderr == listed.stderr and again.exit_code == 0 and again.stdout == ""
+  } else {
+    expect listed.stdout == "" and read_file("out") == "old"
+  }
+
+  listed
+}
+
+test "a withheld route is withdrawn, and the report comes before the summary" with scenarios {
+  many = List.filled_by(1500, i => "9.{i / 256}.{i % 256}.0/24").join(" ")
+  plan = """
+    {many} 192.0.2.0/24 next-hop=10.0.0.1 path=64500
+    198.51.100.0/24 next-hop=10.0.0.1 path=64500 communities=65535:65282
+    """
+  session = "{three_routes}\nannounce {many} next-hop=10.0.0.1 path=64500"
+  report = """
+    policy line 4: 1501 accepted
+    policy line 5: 0 rejected
+    policy: 0 unmatched, 1 withheld
+    0 announced, 2 withdrawn, 1,501 unchanged: 1 message, 31 bytes; four-byte network numbers, messages of up to 4096 bytes
+
+    """
+  with_tool(() => {
+    expect diff_with_policy(session, plan, "# Ours\ninternal\r\n\naccept  # All\nreject")
+      == CommandResult {
+        stdout: "# message 1, 31 bytes\nwithdraw 198.51.100.0/24 203.0.113.0/24\n",
+        stderr: report,
+      }
+  })
+}
+
+test "a policy that leaves no routes is used just when that's asked for" with scenarios {
+  (words, rules, report) = each(
+    ("", "", "policy: 1 unmatched, 0 withheld\n"),
+    ("", "reject\naccept", "policy line 2: 1 rejected\npolicy line 3: 0 accepted\n"),
+    ("communities=65535:65282", "", "policy: 0 unmatched, 1 withheld\n"),
+  )
+  (plan, policy) = ("192.0.2.0/24 next-hop=10.0.0.1 path=64500 {words}", "internal\n{rules}")
+  with_tool(() => {
+    for session in [three_routes, no_routes_held] {
+      expect diff_with_policy(session, plan, policy)
+        == refused("policy: it accepts no routes; see --allow-empty-plan")
+    }
+
+    expect diff_with_policy(three_routes, "", policy)
+      == refused("plan: it has no routes; see --allow-empty-plan")
+    allowed = diff_with_policy(three_routes, plan, policy, "--allow-empty-plan")
+    expect allowed.stdout.ends_with("withdraw 192.0.2.0/24 198.51.100.0/24 203.0.113.0/24\n")
+    expect allowed.stderr.starts_with(report)
+  })
+}
+
+test "a damaged policy or plan is refused, though no route would be sent" with scenarios {
+  (plan, policy, reason): (Str, Str, Str) = each(
+    (plan_text, "", "policy: it has no `internal` or `external N` line"),
+    (plan_text, "# internal\n", "policy: it has no `internal` or `external N` line"),
+    (plan_text, "internal\nreject\nallow", "policy: line 3: expected `accept` or `reject`"),
+    (plan_text, "internal\n# All\rreject", "policy: line 2: its comment has a control character"),
+    ("10.0.0.0/8 path=1", "internal\nreject", "plan: line 1: `next-hop` is missing"),
+  )
+  with_tool(() => {
+    expect diff_with_policy(three_routes, plan, policy, "--allow-empty-plan") == refused(reason)
+  })
+}
+
+test "a policy is an input like any other" with scenarios {
+  with_tool(() => {
+    write_file("policy", "internal\naccept")
+    expect run_command("diff session --plan plan --policy policy -o ./policy").exit_code == 2
+    expect run_command("diff session --plan - --policy -", input: plan_text).exit_code == 2
+    expect run_command("diff session --plan plan --policy missing").exit_code == 2
+    expect run_command("diff session --plan plan --policy -", input: samples.hex("fffe"))
+      == refused("-: it isn't text")
+    expect read_file("policy") == "internal\naccept"
+  })
+}

@@ -13,7 +13,7 @@ BadLine is Shown {
 
 pub fn parse_table(text: Str) -> Table {
   var table = Table()
-  each_line(text, words => {
+  each_line(text, (_, words) => {
     announcement = parse_announcement(words)
     for block in announcement.blocks {
       if table.has(block) { fail Mistake { reason: "{block} is listed twice" } }
@@ -45,7 +45,7 @@ fn blocks_text(blocks: [Block]) -> Text { blocks.map(block => "{block}").join(" 
 
 // Gives the session each message of a made-up one.
 pub fn play(edit session: Session, text: Str) {
-  each_line(text, words => {
+  each_line(text, (_, words) => {
     session.receive(parse_message(words[0], words[1..])) catch sessions.Problem(problem) {
       fail Mistake { reason: problem.message }
     }
@@ -80,8 +80,8 @@ fn parse_offer(words: [Str]) -> Offer {
   offer
 }
 
-// Passes on the words of each line that has any.
-fn each_line(text: Str, handle: fn([Str]) fails Mistake) {
+// Passes on the number and the words of each line that has any.
+pub fn each_line(text: Str, handle: fn(Int, [Str]) fails Mistake) {
   for index, line in text.lines() {
     (said, comment) = line.cut('#')
     if comment is some(skipped) and may_hide_lines(skipped.trim_end()) {
@@ -90,7 +90,9 @@ fn each_line(text: Str, handle: fn([Str]) fails Mistake) {
 
     words = said.words().list()
     if words.is_empty() { continue }
-    handle(words) catch mistake { fail BadLine { number: index + 1, reason: mistake.reason } }
+    handle(index + 1, words) catch mistake {
+      fail BadLine { number: index + 1, reason: mistake.reason }
+    }
   }
 }
 

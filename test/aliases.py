@@ -9,6 +9,7 @@ import subprocess
 
 SESSION = b"open\nopen\nannounce 10.0.0.0/8 next-hop=192.0.2.1 path=64500\n"
 PLAN = b"11.0.0.0/8 next-hop=192.0.2.1 path=64500\n"
+POLICY = b"internal\naccept\n"
 STDIN_NAMES = ["-", "/dev/stdin", "/dev/fd/0", "stdin-link"]
 
 
@@ -39,7 +40,13 @@ def is_refused(result):
 
 
 def a_pipe_is_never_two_inputs():
-    commands = ["table {} {}", "diff {} {} --plan plan", "diff {} --plan {}"]
+    commands = [
+        "table {} {}",
+        "diff {} {} --plan plan",
+        "diff {} --plan {}",
+        "diff {} --plan plan --policy {}",
+        "diff session --plan {} --policy {}",
+    ]
     for command in commands:
         for names in itertools.product(STDIN_NAMES, repeat=2):
             result = run(command.format(*names), input=SESSION)
@@ -55,6 +62,10 @@ def two_pipes_are_read_as_files_are():
     for name in STDIN_NAMES:
         pipe = pipe_of(PLAN)
         result = run(f"diff {name} --plan /dev/fd/{pipe}", input=SESSION, pass_fds=[pipe])
+        assert (result.returncode, result.stdout) == (0, LISTING), result
+
+        pipe = pipe_of(POLICY)
+        result = run(f"diff session --plan {name} --policy /dev/fd/{pipe}", input=PLAN, pass_fds=[pipe])
         assert (result.returncode, result.stdout) == (0, LISTING), result
 
 
@@ -74,6 +85,7 @@ def an_input_is_never_overwritten():
         ("diff {} --plan plan -o {}", SESSION),
         ("diff session {} --plan plan -o {}", b"withdraw 10.0.0.0/8\n"),
         ("diff session --plan {} -o {}", PLAN),
+        ("diff session --plan plan --policy {} -o {}", POLICY),
     ]
     for command, contents in roles:
         write("input", contents)
