@@ -12,8 +12,6 @@ fn is_wide(number: u32) -> Bool { number > 0xffff }
 
 fn has_wide(hop: Hop) -> Bool { hop.networks().any(is_wide) }
 
-fn is_internal(hop: Hop) -> Bool { hop is :confederation_network(_) | :confederation_set(_) }
-
 pub fn is_needed(route: Attributes) -> Bool {
   claim result == not attributes.has_two_byte_numbers(route)
 
@@ -28,7 +26,7 @@ pub fn extras(route: Attributes) -> Extras {
 
   Extras {
     path: if route.path.any(has_wide) {
-      route.path.filter(hop => not is_internal(hop))
+      route.path.filter(hop => not hop.is_confederation())
     } else {
       none
     },
@@ -41,8 +39,9 @@ pub fn extras(route: Attributes) -> Extras {
 pub fn can_carry(path: [Hop]) -> Bool {
   claim result == wire.survives_as4_path(path)
 
-  front = path.find_where(hop => not is_internal(hop)) else path.size
-  not path.any(has_wide) or not (path[..front].any(has_wide) or path[front..].any(is_internal))
+  front = path.find_where(hop => not hop.is_confederation()) else path.size
+  not path.any(has_wide)
+    or not (path[..front].any(has_wide) or path[front..].any(Hop.is_confederation))
 }
 
 // Puts the real numbers back, as section 4.2.3 says.
@@ -58,11 +57,11 @@ pub fn restore(edit route: Attributes, received: Extras) {
 
 // Two-byte routers add hops to AS_PATH alone, so AS4_PATH replaces only its end.
 fn merged(path: [Hop], as4_path: [Hop]) -> List<Hop> {
-  tail = as4_path.filter(hop => not is_internal(hop))
-  var missing = path.count(hop => not is_internal(hop)) - tail.size, front = List<Hop>()
+  tail = as4_path.filter(hop => not hop.is_confederation())
+  var missing = path.count(hop => not hop.is_confederation()) - tail.size, front = List<Hop>()
   if missing < 0 { return path }
   for hop in path {
-    if not is_internal(hop) {
+    if not hop.is_confederation() {
       if missing == 0 { break }
       missing -= 1
     }

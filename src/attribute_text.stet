@@ -61,7 +61,7 @@ fn set_field(edit route: Attributes, field: Field, value: Str?) -> ()? {
   ()
 }
 
-fn parse_u32(text: Str) -> u32? { u32.of(try text.parse_digits(10)) }
+pub fn parse_u32(text: Str) -> u32? { u32.of(try text.parse_digits(10)) }
 
 fn parse_members<T: Ordered + Owned>(text: Str, parse_item: fn(Str) -> T?) -> Members<T>? {
   var items = List<T>()

@@ -43,6 +43,10 @@ pub fn Hop.networks(self) -> List<u32> {
   }
 }
 
+pub fn Hop.is_confederation(self) -> Bool {
+  self is :confederation_network(_) | :confederation_set(_)
+}
+
 // A set has to fit in one segment, since two segments would be two hops.
 pub const max_segment_size = 255
 pub type NetworkSet = Members<u32> where 1 <= it.items.size <= max_segment_size
@@ -109,4 +113,8 @@ pub fn Members.of<T: Ordered>(take items: List<T>) -> Members<T> {
   items.sort()
   items.dedup()
   Members { items }
+}
+
+pub fn Members.filter<T: Ordered + Copy>(self, keep: fn(T) -> Bool) -> Members<T> {
+  Members { items: @items.filter(keep) }
 }

@@ -428,3 +428,42 @@ test "a policy is an input like any other" with scenarios {
     expect read_file("policy") == "internal\naccept"
   })
 }
+
+test "no-export withholds a route only from an external neighbor" with scenarios {
+  plan = """
+    1.0.0.0/8 next-hop=10.0.0.1 path= communities=65535:65281
+    2.0.0.0/8 next-hop=10.0.0.1 path= communities=65535:65282
+    3.0.0.0/8 next-hop=10.0.0.1 path= communities=1:1,65535:65283
+    4.0.0.0/8 next-hop=10.0.0.1 path= communities=65534:65282,65535:65280,65535:65284
+    """
+  (neighbor, expected): (Str, List<Str>) =
+    each(("internal", ["1.0.0.0/8", "3.0.0.0/8", "4.0.0.0/8"]), ("external 1", ["4.0.0.0/8"]))
+  with_tool(() => {
+    listed = diff_with_policy(no_routes_held, plan, "{neighbor}\naccept")
+    expect listed.stdout.words().filter(word => word.ends_with("/8")) == expected
+  })
+}
+
+test "our own number is held to the session's width" with scenarios {
+  (session, plan) = ("open four-byte-as\nopen\n", "192.0.2.0/24 next-hop=10.0.0.1 path=\n")
+  policy = "external 4200000001\naccept\n"
+  with_tool(() => {
+    expect diff_with_policy(session, plan, policy)
+      == refused("can't announce 192.0.2.0/24: {repack.Obstacle.wide_number.message}")
+    expect diff_with_policy(session, plan, policy, "--as4-path").stdout
+      .ends_with("announce 192.0.2.0/24 next-hop=10.0.0.1 path=4200000001 origin=igp\n")
+  })
+}
+
+test "a route's size is judged as it would be sent" with scenarios {
+  // The first fills a message to its last byte, and the second is too large for one.
+  full = "10.0.0.0/16 next-hop=1.1.1.1 path= others=99:c0:{"00".repeat(4052)}"
+  over = "10.0.0.0/16 next-hop=1.1.1.1 path= others=99:80:{"00".repeat(4053)}"
+  too_large = refused("can't announce 10.0.0.0/16: {repack.Obstacle.too_large.message}")
+  with_tool(() => {
+    expect diff_with_policy(no_routes_held, full, "internal\naccept").exit_code == 0
+    expect diff_with_policy(no_routes_held, full, "external 1\naccept") == too_large
+    expect diff_with_policy(no_routes_held, over, "internal\naccept") == too_large
+    expect diff_with_policy(no_routes_held, over, "external 1\naccept").exit_code == 0
+  })
+}

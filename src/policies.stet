@@ -1,8 +1,9 @@
 // Export policies, which turn a plan into the table that one neighbor should hold.
 import ./attributes { Attributes }
-import ./routes { Table }
+import ./rewrites { Neighbor }
+import ./routes { Shared, Table }
 
-pub data Policy { rules: List<Rule> = [] }
+pub data Policy { neighbor: Neighbor, rules: List<Rule> = [] }
 
 pub data Rule { line: Int, verdict: Verdict }
 
@@ -17,21 +18,34 @@ pub data Export { table: Table, counts: Map<Decision, Int> }
 pub fn Export.count(self, decision: Decision) -> Int { @counts.get(decision) else 0 }
 
 // RFC 1997.
+const no_export: u32 = 0xffff_ff01
 const no_advertise: u32 = 0xffff_ff02
+const no_export_subconfed: u32 = 0xffff_ff03
 
-fn is_withheld(route: Attributes) -> Bool { route.communities.items.has(no_advertise) }
+fn is_withheld(route: Attributes, neighbor: Neighbor) -> Bool {
+  marks = route.communities.items
+  marks.has(no_advertise)
+    or (neighbor is :external(_) and (marks.has(no_export) or marks.has(no_export_subconfed)))
+}
 
 fn Policy.decide(self, route: Attributes) -> Decision {
-  if is_withheld(route) { return :withheld }
+  if is_withheld(route, @neighbor) { return :withheld }
   if @rules.is_empty() { :unmatched } else { :rule(0) }
 }
 
 pub fn export(policy: Policy, plan: Table) -> Export {
   var table = Table(), counts = Map<Decision, Int>()
+
+  // Each rule rewrites a set of attributes once, so that its blocks still share one copy.
+  var rewritten = Map<(Size, Shared), Shared>()
   for block, route in plan {
     decision = policy.decide(route.value)
     counts.increment(decision)
-    if decision is :rule(at) and policy.rules[at].verdict is :accept { table[block] = route }
+    if decision is :rule(at) and policy.rules[at].verdict is :accept {
+      table[block] = rewritten.get_or_insert_by((at, route), () => {
+        Frozen.of(rewrites.rewritten(route.value, policy.neighbor))
+      })
+    }
   }
 
   Export { table, counts }

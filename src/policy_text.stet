@@ -1,6 +1,7 @@
 // Policies as text, and the report on what one did.
-import ./attribute_text { Mistake }
+import ./attribute_text { Mistake, parse_u32 }
 import ./policies { Export, Policy, Rule }
+import ./rewrites { Neighbor, Network }
 import ./route_text
 
 // Returns none if the text has only comments and blank lines.
@@ -10,12 +11,21 @@ pub fn parse(text: Str) -> Policy? {
     if edit found is some(policy) {
       policy.rules.push(parse_rule(line, words))
     } else {
-      ["internal"] = words else fail Mistake { reason: "expected `internal`" }
-      found = Policy {}
+      neighbor = parse_neighbor(words)
+        else fail Mistake { reason: "expected `internal`, or `external N` where N isn't 0" }
+      found = Policy { neighbor }
     }
   })
 
   found
+}
+
+fn parse_neighbor(words: [Str]) -> Neighbor? {
+  match words {
+    ["internal"] => :internal
+    ["external", number] => :external(try Network.of(try parse_u32(number)))
+    else => none
+  }
 }
 
 fn parse_rule(line: Int, words: [Str]) -> Rule {
