@@ -64,9 +64,14 @@ fn set_field(edit route: Attributes, field: Field, value: Str?) -> ()? {
 pub fn parse_u32(text: Str) -> u32? { u32.of(try text.parse_digits(10)) }
 
 fn parse_members<T: Ordered + Owned>(text: Str, parse_item: fn(Str) -> T?) -> Members<T>? {
+  Members.of(try parse_list(text, parse_item))
+}
+
+// Reads one or more items with commas between them.
+pub fn parse_list<T: Owned>(text: Str, parse_item: fn(Str) -> T?) -> List<T>? {
   var items = List<T>()
   for item in text.split(',') { items.push(try parse_item(item)) }
-  Members.of(items)
+  items
 }
 
 fn parse_path(text: Str) -> List<Hop>? {

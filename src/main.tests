@@ -467,3 +467,27 @@ test "a route's size is judged as it would be sent" with scenarios {
     expect diff_with_policy(no_routes_held, over, "external 1\naccept").exit_code == 0
   })
 }
+
+test "a range has just the blocks within it at its lengths, and the first rule decides"
+    with scenarios {
+  plan = "10.0.0.0/7 10.0.0.0/8 10.0.0.0/15 10.0.0.0/16 10.255.255.0/24 10.255.255.0/25"
+    + " 11.0.0.0/16 192.0.2.0/24 192.0.2.0/25 next-hop=10.0.0.1 path=64501\n"
+  policy = """
+    internal
+    accept block=10.0.0.0/8:16-24,192.0.2.0/24
+
+    reject block=10.0.0.0/16
+    """
+  listing = """
+    # message 1, 54 bytes
+    announce 10.0.0.0/16 10.255.255.0/24 192.0.2.0/24 next-hop=10.0.0.1 path=64501 origin=igp
+
+    """
+  with_tool(() => {
+    listed = diff_with_policy(no_routes_held, plan, policy)
+    expect listed.exit_code == 0 and listed.stdout == listing
+    expect listed.stderr.starts_with(
+      "policy line 2: 3 accepted\npolicy line 4: 0 rejected\npolicy: 6 unmatched, 0 withheld\n"
+    )
+  })
+}

@@ -1,11 +1,13 @@
 // Export policies, which turn a plan into the table that one neighbor should hold.
 import ./attributes { Attributes }
+import ./blocks { Block }
+import ./conditions { Condition }
 import ./rewrites { Neighbor }
 import ./routes { Shared, Table }
 
 pub data Policy { neighbor: Neighbor, rules: List<Rule> = [] }
 
-pub data Rule { line: Int, verdict: Verdict }
+pub data Rule { line: Int, conditions: List<Condition>, verdict: Verdict }
 
 pub type Verdict = reject | accept
 
@@ -28,9 +30,10 @@ fn is_withheld(route: Attributes, neighbor: Neighbor) -> Bool {
     or (neighbor is :external(_) and (marks.has(no_export) or marks.has(no_export_subconfed)))
 }
 
-fn Policy.decide(self, route: Attributes) -> Decision {
+fn Policy.decide(self, block: Block, route: Attributes) -> Decision {
   if is_withheld(route, @neighbor) { return :withheld }
-  if @rules.is_empty() { :unmatched } else { :rule(0) }
+  first = @rules.find_where(rule => rule.conditions.all(condition => condition.holds(block)))
+  if first is some(at) { :rule(at) } else { :unmatched }
 }
 
 pub fn export(policy: Policy, plan: Table) -> Export {
@@ -39,7 +42,7 @@ pub fn export(policy: Policy, plan: Table) -> Export {
   // Each rule rewrites a set of attributes once, so that its blocks still share one copy.
   var rewritten = Map<(Size, Shared), Shared>()
   for block, route in plan {
-    decision = policy.decide(route.value)
+    decision = policy.decide(block, route.value)
     counts.increment(decision)
     if decision is :rule(at) and policy.rules[at].verdict is :accept {
       table[block] = rewritten.get_or_insert_by((at, route), () => {

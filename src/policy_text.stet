@@ -1,8 +1,15 @@
 // Policies as text, and the report on what one did.
-import ./attribute_text { Mistake, parse_u32 }
-import ./policies { Export, Policy, Rule }
+import ./attribute_text { Mistake, parse_list, parse_u32 }
+import ./block_lists { BlockList, BlockRange }
+import ./blocks { Block, Length }
+import ./conditions { Condition }
+import ./policies { Export, Policy, Rule, Verdict }
 import ./rewrites { Neighbor, Network }
 import ./route_text
+
+table ConditionName | example: Str {
+  block             | "10.0.0.0/8 or 10.0.0.0/8:16-24, with no bits set past a block's length"
+}
 
 // Returns none if the text has only comments and blank lines.
 pub fn parse(text: Str) -> Policy? {
@@ -29,12 +36,55 @@ fn parse_neighbor(words: [Str]) -> Neighbor? {
 }
 
 fn parse_rule(line: Int, words: [Str]) -> Rule {
-  match words {
-    ["reject"] => Rule { line, verdict: :reject }
-    ["accept"] => Rule { line, verdict: :accept }
+  verdict: Verdict = match words.first() {
+    some("reject") => :reject
+    some("accept") => :accept
     else => fail Mistake { reason: "expected `accept` or `reject`" }
   }
+
+  Rule { line, conditions: parse_conditions(words[1..]), verdict }
 }
+
+fn parse_conditions(words: [Str]) -> List<Condition> {
+  var found = List<Condition>()
+  each_setting(words, (name, list) => {
+    known = ConditionName.from_name(name) else fail Mistake { reason: "`{name}` isn't a condition" }
+    condition = parse_condition(known, list)
+      else fail Mistake { reason: "`{name}` takes a list of items like {known.example}" }
+    found.push(condition)
+  })
+
+  found
+}
+
+// Passes on the two sides of each word's `=`. A missing value is as wrong as an empty one.
+fn each_setting(words: [Str], handle: fn(Str, Str) fails Mistake) {
+  for at, word in words {
+    (name, value) = word.cut('=')
+    if words[..at].any(earlier => earlier.cut('=').0 == name) {
+      fail Mistake { reason: "`{name}` is given twice" }
+    }
+
+    handle(name, value else "")
+  }
+}
+
+fn parse_condition(name: ConditionName, list: Str) -> Condition? {
+  match name {
+    :block => :block(BlockList(try parse_list(list, parse_block_range)))
+  }
+}
+
+fn parse_block_range(text: Str) -> BlockRange? {
+  (block, lengths) = text.cut(':')
+  within = try Block.parse(block)
+  given = lengths else return BlockRange { within, shortest: within.length, longest: within.length }
+  (first, last) = given.cut('-')
+  (shortest, longest) = (try parse_length(first), try parse_length(try last))
+  if within.length <= shortest <= longest { BlockRange { within, shortest, longest } } else { none }
+}
+
+fn parse_length(text: Str) -> Length? { Length.of(try text.parse_digits(10)) }
 
 // Says how many routes each rule decided. Every line ends with a newline.
 pub fn report(policy: Policy, export: Export) -> Text {

@@ -21,3 +21,43 @@ test "a policy begins by saying who the neighbor is" {
 test "it says so only once" {
   expect parse("internal\n{each("internal", "external 1")}") fails BadLine { number: 2, .. }
 }
+
+// Expects a mistake in this rule, though an earlier one would decide every route.
+fn expect_mistake(rule: Str, reason: Str) {
+  expect parse("internal\nreject\n{rule}") fails BadLine { number: 3, reason }
+}
+
+test "a condition has to be known, and can be named only once in a rule" {
+  expect_mistake("accept blocks=10.0.0.0/8", "`blocks` isn't a condition")
+  expect_mistake(
+    "accept block=10.0.0.0/8, 11.0.0.0/8",
+    "`block` takes a list of items like {ConditionName.block.example}",
+  )
+  expect_mistake("reject block=10.0.0.0/8 block=10.0.0.0/8", "`block` is given twice")
+}
+
+test "a block has no stray bits, and a range's lengths rise to at most 32" {
+  for list in ["0.0.0.0/0:0-0", "0.0.0.0/0:0-32", "1.1.1.1/32:32-32", "8.0.0.0/8,8.0.0.0/8:8-9"] {
+    expect parse("internal\naccept block={list}") is not none
+  }
+
+  rest = each(
+    "",
+    "=",
+    "=,",
+    "=10.0.0.0/8,",
+    "=10.0.0.1/8",
+    "=10.0.0.1/8:32-32",
+    "=10.0.0.0/8:",
+    "=10.0.0.0/8:16",
+    "=10.0.0.0/8:16-",
+    "=10.0.0.0/8:7-24",
+    "=10.0.0.0/8:17-16",
+    "=10.0.0.0/8:16-33",
+    "=10.0.0.0/8:16-24-32",
+  )
+  expect_mistake(
+    "accept block{rest}",
+    "`block` takes a list of items like {ConditionName.block.example}",
+  )
+}
