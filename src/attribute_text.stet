@@ -110,7 +110,7 @@ fn parse_aggregator(text: Str) -> Aggregator? {
   Aggregator { network: try parse_u32(network), address: try parse_address(try address) }
 }
 
-fn parse_community(text: Str) -> u32? {
+pub fn parse_community(text: Str) -> u32? {
   (network, value) = text.cut(':')
   high = try u16.of(try network.parse_digits(10))
   low = try u16.of(try (try value).parse_digits(10))

@@ -491,3 +491,27 @@ test "a range has just the blocks within it at its lengths, and the first rule d
     )
   })
 }
+
+test "a rule decides only if all its conditions hold" with scenarios {
+  plan = """
+    1.0.0.0/8 2.0.0.0/8 next-hop=10.0.0.1 path=(5),6 communities=64500:1
+    1.1.0.0/16 next-hop=10.0.0.1 path=(5),6 communities=64501:1
+    1.2.0.0/16 next-hop=10.0.0.1 path=6 communities=64500:1
+    1.3.0.0/16 next-hop=10.0.0.1 path=(5),7 communities=64500:1
+    """
+  policy = "external 9\naccept from=6 via=5 community=64500:* block=1.0.0.0/8:8-32"
+  with_tool(() => {
+    listed = diff_with_policy(no_routes_held, plan, policy)
+    expect listed.stdout.words().filter(word => word.contains("/")) == ["1.0.0.0/8"]
+    expect listed.stderr.starts_with("policy line 2: 1 accepted\npolicy: 4 unmatched, 0 withheld\n")
+  })
+}
+
+test "a condition that no route meets doesn't withdraw everything" with scenarios {
+  session = "{no_routes_held}announce 192.0.2.0/24 next-hop=10.0.0.1 path=64500\n"
+  plan = "192.0.2.0/24 next-hop=10.0.0.1 path=\n"
+  with_tool(() => {
+    expect diff_with_policy(session, plan, "external 64500\naccept community=64500:1\n")
+      == refused("policy: it accepts no routes; see --allow-empty-plan")
+  })
+}

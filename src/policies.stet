@@ -32,7 +32,7 @@ fn is_withheld(route: Attributes, neighbor: Neighbor) -> Bool {
 
 fn Policy.decide(self, block: Block, route: Attributes) -> Decision {
   if is_withheld(route, @neighbor) { return :withheld }
-  first = @rules.find_where(rule => rule.conditions.all(condition => condition.holds(block)))
+  first = @rules.find_where(rule => rule.conditions.all(condition => condition.holds(block, route)))
   if first is some(at) { :rule(at) } else { :unmatched }
 }
 

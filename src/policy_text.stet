@@ -1,14 +1,17 @@
 // Policies as text, and the report on what one did.
-import ./attribute_text { Mistake, parse_list, parse_u32 }
+import ./attribute_text { Mistake, parse_community, parse_list, parse_u32 }
 import ./block_lists { BlockList, BlockRange }
 import ./blocks { Block, Length }
-import ./conditions { Condition }
+import ./conditions { CommunityList, CommunityPattern, Condition, Source }
 import ./policies { Export, Policy, Rule, Verdict }
 import ./rewrites { Neighbor, Network }
 import ./route_text
 
 table ConditionName | example: Str {
   block             | "10.0.0.0/8 or 10.0.0.0/8:16-24, with no bits set past a block's length"
+  community         | "64500:1 or 64500:*"
+  via               | "64501"
+  from              | "64501 or local"
 }
 
 // Returns none if the text has only comments and blank lines.
@@ -72,6 +75,9 @@ fn each_setting(words: [Str], handle: fn(Str, Str) fails Mistake) {
 fn parse_condition(name: ConditionName, list: Str) -> Condition? {
   match name {
     :block => :block(BlockList(try parse_list(list, parse_block_range)))
+    :community => :community(try parse_community_list(list))
+    :via => :via(Set.of(try parse_list(list, parse_u32)))
+    :from => :from(Set.of(try parse_list(list, parse_source)))
   }
 }
 
@@ -85,6 +91,19 @@ fn parse_block_range(text: Str) -> BlockRange? {
 }
 
 fn parse_length(text: Str) -> Length? { Length.of(try text.parse_digits(10)) }
+
+fn parse_community_list(list: Str) -> CommunityList? {
+  CommunityList { patterns: Set.of(try parse_list(list, parse_pattern)) }
+}
+
+fn parse_pattern(text: Str) -> CommunityPattern? {
+  half = text.strip_suffix(":*") else return :exactly(try parse_community(text))
+  :first_half(try u16.of(try half.parse_digits(10)))
+}
+
+fn parse_source(text: Str) -> Source? {
+  if text == "local" { :local } else { :network(try parse_u32(text)) }
+}
 
 // Says how many routes each rule decided. Every line ends with a newline.
 pub fn report(policy: Policy, export: Export) -> Text {

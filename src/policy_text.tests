@@ -61,3 +61,17 @@ test "a block has no stray bits, and a range's lengths rise to at most 32" {
     "`block` takes a list of items like {ConditionName.block.example}",
   )
 }
+
+test "the other conditions take only their own kinds of item" {
+  (name, items): (ConditionName, List<Str>) = each(
+    (ConditionName.community, ["", "1", "*", "*:1", "*:*", "1:2:*", "65536:*", "1:65536", "1:1,"]),
+    (ConditionName.via, ["", "local", "(1)", "\{1}", "4294967296", "1,,2"]),
+    (ConditionName.from, ["", "Local", "(1)", "-1", ",local"]),
+  )
+  for item in items {
+    expect_mistake(
+      "reject {name.name}={item}",
+      "`{name.name}` takes a list of items like {name.example}",
+    )
+  }
+}
