@@ -515,3 +515,141 @@ test "a condition that no route meets doesn't withdraw everything" with scenario
       == refused("policy: it accepts no routes; see --allow-empty-plan")
   })
 }
+
+test "routes that come out alike are grouped" with scenarios {
+  plan = """
+    10.1.0.0/16 next-hop=10.0.0.1 path=
+    100.64.0.0/24 next-hop=10.0.0.4 path=64510 communities=64500:100
+    192.0.2.0/24 next-hop=10.0.0.1 path= local-pref=200 communities=64500:1
+    198.51.100.0/24 next-hop=10.0.0.2 path=(65001) med=7 communities=64500:2
+    203.0.113.0/24 next-hop=10.0.0.3 path=64501,64502 communities=64500:100,64501:5
+    """
+  policy = """
+    # What the transit provider is told
+    external 64500
+    reject block=10.0.0.0/8:8-32
+    accept from=local then next-hop=192.0.2.1 remove-communities=64500:*
+    accept community=64500:100 via=64501 then next-hop=192.0.2.1 prepend=64500,64500 med=10 add-communities=64500:9 remove-communities=64500:*
+    """
+  listing = """
+    # message 1, 51 bytes
+    announce 192.0.2.0/24 198.51.100.0/24 next-hop=192.0.2.1 path=64500 origin=igp
+    # message 2, 81 bytes
+    announce 203.0.113.0/24 next-hop=192.0.2.1 path=64500,64500,64500,64501,64502 origin=igp med=10 communities=64500:9,64501:5
+
+    """
+  with_tool(() => {
+    listed = diff_with_policy(no_routes_held, plan, policy)
+    expect listed.exit_code == 0 and listed.stdout == listing
+    expect listed.stderr.starts_with(
+      "policy line 3: 1 rejected\npolicy line 4: 2 accepted\npolicy line 5: 1 accepted\n"
+    )
+  })
+}
+
+test "no action frees a withheld route, but one may add no-export" with scenarios {
+  session = """
+    open four-byte-as
+    open four-byte-as
+    announce 192.0.2.0/24 next-hop=10.0.0.1 path=64500 communities=65535:65281
+    announce 198.51.100.0/24 next-hop=10.0.0.1 path=64500 communities=65535:65281
+    announce 203.0.113.0/24 next-hop=10.0.0.1 path=64500
+    """
+  plan = """
+    192.0.2.0/24 next-hop=10.0.0.1 path= local-pref=100
+    198.51.100.0/24 next-hop=10.0.0.1 path= communities=65535:65281
+    203.0.113.0/24 next-hop=10.0.0.1 path= communities=65535:65283
+    203.0.113.0/25 next-hop=10.0.0.1 path= communities=65535:65282
+    """
+  policy = """
+    external 64500
+    accept then remove-communities=65535:* add-communities=65535:65281
+    """
+  listing = """
+    # message 1, 31 bytes
+    withdraw 198.51.100.0/24 203.0.113.0/24
+
+    """
+  with_tool(() => {
+    listed = diff_with_policy(session, plan, policy)
+    expect listed.exit_code == 0 and listed.stdout == listing
+    expect listed.stderr.starts_with("policy line 2: 1 accepted\npolicy: 0 unmatched, 3 withheld\n")
+  })
+}
+
+test "an internal neighbor is told all that no action changes" with scenarios {
+  plan = """
+    192.0.2.0/24 next-hop=10.0.0.1 path=(65001),64501 med=7 local-pref=100 communities=65535:65281 others=9:80:0a000001
+    198.51.100.0/24 next-hop=10.0.0.1 path=64501 communities=65535:65282
+    203.0.113.0/24 next-hop=10.0.0.1 path=64502,\{64501} local-pref=100
+    """
+  policy = """
+    internal
+    accept from=64501 then local-pref=300
+    accept via=64501
+    """
+  listing = """
+    # message 1, 81 bytes
+    announce 192.0.2.0/24 next-hop=10.0.0.1 path=(65001),64501 origin=igp med=7 local-pref=300 communities=65535:65281 others=9:80:0a000001
+    # message 2, 60 bytes
+    announce 203.0.113.0/24 next-hop=10.0.0.1 path=64502,\{64501} origin=igp local-pref=100
+
+    """
+  with_tool(() => {
+    listed = diff_with_policy(no_routes_held, plan, policy)
+    expect listed.exit_code == 0 and listed.stdout == listing
+    expect listed.stderr.starts_with(
+      "policy line 2: 1 accepted\npolicy line 3: 1 accepted\npolicy: 0 unmatched, 1 withheld\n"
+    )
+  })
+}
+
+test "values and widths that aren't sent aren't judged" with scenarios {
+  session = """
+    open four-byte-as
+    open
+    """
+  plan = """
+    192.0.2.0/24 next-hop=0.0.0.0 path=(4200000001),64501 atomic-aggregate aggregator=64501:10.0.0.9 extended-communities=0002fbf400000001,4004fbf400000001 others=9:80:aa,200:c0:bb
+    198.51.100.0/24 next-hop=127.0.0.1 path=4200000002
+    """
+  policy = """
+    external 64500
+    reject from=4200000002
+    accept then next-hop=192.0.2.1
+    """
+  listing = """
+    # message 1, 74 bytes
+    announce 192.0.2.0/24 next-hop=192.0.2.1 path=64500,64501 origin=igp atomic-aggregate aggregator=64501:10.0.0.9 extended-communities=0002fbf400000001 others=200:c0:bb
+
+    """
+  with_tool(() => {
+    listed = diff_with_policy(session, plan, policy)
+    expect listed.exit_code == 0 and listed.stdout == listing
+  })
+}
+
+test "a value that an action sets is judged just if it would be sent" with scenarios {
+  (action, obstacle) = each(
+    ("next-hop=127.0.0.1", repack.Obstacle.bad_next_hop),
+    ("prepend=0", repack.Obstacle.bad_path),
+    ("prepend=65536", repack.Obstacle.wide_number),
+  )
+  (session, plan) = ("open\nopen", "192.0.2.0/24 next-hop=10.0.0.1 path=")
+  with_tool(() => {
+    expect diff_with_policy(session, plan, "external 1\naccept then {action}")
+      == refused("can't announce 192.0.2.0/24: {obstacle.message}")
+    expect diff_with_policy(session, plan, "external 1\naccept\naccept then {action}").exit_code
+      == 0
+  })
+}
+
+test "a mistake is refused even in a rule that matches nothing" with scenarios {
+  policy = "external 64500\naccept\naccept via=64999 then local-pref=50\n"
+  with_tool(() => {
+    expect diff_with_policy(no_routes_held, "192.0.2.0/24 next-hop=10.0.0.1 path=\n", policy)
+      == refused(
+        "policy: line 3: `local-pref` is only for `internal`, and `prepend` for `external`"
+      )
+  })
+}

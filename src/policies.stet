@@ -2,14 +2,28 @@
 import ./attributes { Attributes }
 import ./blocks { Block }
 import ./conditions { Condition }
-import ./rewrites { Neighbor }
+import ./rewrites { Actions, Neighbor }
 import ./routes { Shared, Table }
 
-pub data Policy { neighbor: Neighbor, rules: List<Rule> = [] }
+pub type Policy { pub readonly neighbor: Neighbor, pub readonly rules: List<Rule> = [] }
+  claim every rule in @rules { rule.suits(@neighbor) }
 
 pub data Rule { line: Int, conditions: List<Condition>, verdict: Verdict }
 
-pub type Verdict = reject | accept
+pub type Verdict = reject | accept(Actions)
+
+fn Rule.suits(self, neighbor: Neighbor) -> Bool {
+  if @verdict is :accept(actions) { actions.suit(neighbor) } else { true }
+}
+
+pub fn Policy.new(neighbor: Neighbor) -> Policy { Policy { neighbor } }
+
+// Returns false if the rule has an action for the other kind of neighbor.
+pub fn Policy.add(edit self, take rule: Rule) -> Bool {
+  if not rule.suits(@neighbor) { return false }
+  @rules.push(rule)
+  true
+}
 
 // What settles a route. A rule is given by its position in the policy.
 pub type Decision = withheld | unmatched | rule(Size)
@@ -44,9 +58,9 @@ pub fn export(policy: Policy, plan: Table) -> Export {
   for block, route in plan {
     decision = policy.decide(block, route.value)
     counts.increment(decision)
-    if decision is :rule(at) and policy.rules[at].verdict is :accept {
+    if decision is :rule(at) and policy.rules[at].verdict is :accept(actions) {
       table[block] = rewritten.get_or_insert_by((at, route), () => {
-        Frozen.of(rewrites.rewritten(route.value, policy.neighbor))
+        Frozen.of(rewrites.rewritten(route.value, policy.neighbor, actions))
       })
     }
   }

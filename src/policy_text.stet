@@ -1,10 +1,10 @@
 // Policies as text, and the report on what one did.
 import ./attribute_text { Mistake, parse_community, parse_list, parse_u32 }
 import ./block_lists { BlockList, BlockRange }
-import ./blocks { Block, Length }
+import ./blocks { Block, Length, parse_address }
 import ./conditions { CommunityList, CommunityPattern, Condition, Source }
 import ./policies { Export, Policy, Rule, Verdict }
-import ./rewrites { Neighbor, Network }
+import ./rewrites { Actions, Neighbor, Network }
 import ./route_text
 
 table ConditionName | example: Str {
@@ -14,16 +14,27 @@ table ConditionName | example: Str {
   from              | "64501 or local"
 }
 
+table ActionName     | word: Str            | example: Str {
+  next_hop           | "next-hop"           | "192.0.2.1"
+  med                | "med"                | "10"
+  local_pref         | "local-pref"         | "100"
+  prepend            | "prepend"            | "64500,64500"
+  remove_communities | "remove-communities" | "64500:1,64501:*"
+  add_communities    | "add-communities"    | "64500:1,64500:2"
+}
+
 // Returns none if the text has only comments and blank lines.
 pub fn parse(text: Str) -> Policy? {
   var found: Policy? = none
   route_text.each_line(text, (line, words) => {
     if edit found is some(policy) {
-      policy.rules.push(parse_rule(line, words))
+      if not policy.add(parse_rule(line, words)) {
+        fail Mistake { reason: "`local-pref` is only for `internal`, and `prepend` for `external`" }
+      }
     } else {
       neighbor = parse_neighbor(words)
         else fail Mistake { reason: "expected `internal`, or `external N` where N isn't 0" }
-      found = Policy { neighbor }
+      found = Policy(neighbor)
     }
   })
 
@@ -39,13 +50,18 @@ fn parse_neighbor(words: [Str]) -> Neighbor? {
 }
 
 fn parse_rule(line: Int, words: [Str]) -> Rule {
-  verdict: Verdict = match words.first() {
-    some("reject") => :reject
-    some("accept") => :accept
+  [verb, ..] = words else panic("a line that's passed on has a word")
+  end = words.find("then") else words.size
+  verdict: Verdict = match (verb, words[end..]) {
+    ("reject", []) => :reject
+    ("reject", _) => fail Mistake { reason: "a rule that rejects can't have `then`" }
+    ("accept", []) => :accept(Actions {})
+    ("accept", ["then"]) => fail Mistake { reason: "expected an action after `then`" }
+    ("accept", _) => :accept(parse_actions(words[end + 1..]))
     else => fail Mistake { reason: "expected `accept` or `reject`" }
   }
 
-  Rule { line, conditions: parse_conditions(words[1..]), verdict }
+  Rule { line, conditions: parse_conditions(words[1..end]), verdict }
 }
 
 fn parse_conditions(words: [Str]) -> List<Condition> {
@@ -58,6 +74,18 @@ fn parse_conditions(words: [Str]) -> List<Condition> {
   })
 
   found
+}
+
+fn parse_actions(words: [Str]) -> Actions {
+  var actions = Actions {}
+  each_setting(words, (name, value) => {
+    known = ActionName.all.first_where(action => action.word == name)
+      else fail Mistake { reason: "`{name}` isn't an action" }
+    set_action(edit actions, known, value)
+      else fail Mistake { reason: "`{name}` should be like {name}={known.example}" }
+  })
+
+  actions
 }
 
 // Passes on the two sides of each word's `=`. A missing value is as wrong as an empty one.
@@ -79,6 +107,20 @@ fn parse_condition(name: ConditionName, list: Str) -> Condition? {
     :via => :via(Set.of(try parse_list(list, parse_u32)))
     :from => :from(Set.of(try parse_list(list, parse_source)))
   }
+}
+
+// Returns none if the value is malformed.
+fn set_action(edit actions: Actions, name: ActionName, value: Str) -> ()? {
+  match name {
+    :next_hop => actions.next_hop = try parse_address(value)
+    :med => actions.med = try parse_u32(value)
+    :local_pref => actions.local_pref = try parse_u32(value)
+    :prepend => actions.prepended = try parse_list(value, parse_u32)
+    :remove_communities => actions.removed_communities = try parse_community_list(value)
+    :add_communities => actions.added_communities = try parse_list(value, parse_community)
+  }
+
+  ()
 }
 
 fn parse_block_range(text: Str) -> BlockRange? {

@@ -75,3 +75,37 @@ test "the other conditions take only their own kinds of item" {
     )
   }
 }
+
+test "actions come once each, after the `then` of a rule that accepts" {
+  expect_mistake("accept then", "expected an action after `then`")
+  expect_mistake("reject then", "a rule that rejects can't have `then`")
+  expect_mistake("reject via=1 then med=1", "a rule that rejects can't have `then`")
+  expect_mistake("then med=1", "expected `accept` or `reject`")
+  expect_mistake("accept med=1", "`med` isn't a condition")
+  expect_mistake("accept then via=1", "`via` isn't an action")
+  expect_mistake("accept then med=1 then local-pref=1", "`then` isn't an action")
+  expect_mistake("accept then med=1 local-pref=1 med=1", "`med` is given twice")
+}
+
+test "an action takes only its own kind of value" {
+  (action, wrong): (ActionName, Str) = each(
+    (ActionName.next_hop, "10.0.0.0/8"),
+    (ActionName.med, "1,2"),
+    (ActionName.local_pref, "4294967296"),
+    (ActionName.prepend, "1,(2)"),
+    (ActionName.remove_communities, "*"),
+    (ActionName.add_communities, "1:*"),
+  )
+  for rest in ["", "=", "={wrong}"] {
+    expect_mistake(
+      "accept then {action.word}{rest}",
+      "`{action.word}` should be like {action.word}={action.example}",
+    )
+  }
+}
+
+test "an action for the other kind of neighbor is a mistake" {
+  reason = "`local-pref` is only for `internal`, and `prepend` for `external`"
+  expect_mistake("accept then prepend=1", reason)
+  expect parse("external 1\naccept then local-pref=0") fails BadLine { number: 2, reason }
+}
