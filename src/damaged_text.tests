@@ -1,7 +1,8 @@
-// Rule 6, for plans and made-up sessions: whatever the damage, the program refuses just the line
-// that a plain reading of README.md refuses.
+// Rule 6, for plans, made-up sessions and policies: whatever the damage, the program refuses just
+// the line that a plain reading of README.md refuses.
 import random { Rng }
 import unicode
+import ./policy_text
 import ./route_text
 import ./sessions { Session }
 
@@ -239,6 +240,118 @@ test "drawn damage is judged as the README says" (seed: Int, is_plan: Bool) {
     for _ in 0..3 {
       text = damaged(text, separator, edit rng)
       compare(text, is_plan)
+    }
+  }
+}
+
+// ## Policies
+
+fn is_block_item(item: Str) -> Bool {
+  [first, second] = item.split(':').list() else return block(item) is not none
+  (_, length) = block(first) else return false
+  [some(low), some(high)] = second.split('-').map(part => number(part)) else return false
+  length <= low <= high <= 32
+}
+
+fn is_community_item(item: Str) -> Bool {
+  [first, second] = item.split(':').list() else return false
+  is_number(first, 16) and (second == "*" or is_number(second, 16))
+}
+
+fn is_rule_word(word: Str, is_action: Bool, is_external: Bool) -> Bool {
+  [name, value] = word.split('=').list() else return false
+  items = value.split(',').list()
+  match (is_action, name) {
+    (false, "block") => items.all(is_block_item)
+    (false, "community") | (true, "remove-communities") => items.all(is_community_item)
+    (false, "via") => items.all(item => is_number(item))
+    (false, "from") => items.all(item => item == "local" or is_number(item))
+    (true, "next-hop") => address(value) is not none
+    (true, "med") => is_number(value)
+    (true, "local-pref") => not is_external and is_number(value)
+    (true, "prepend") => is_external and items.all(item => is_number(item))
+    (true, "add-communities") => items.all(item => are_numbers(item, 2, 16))
+    else => false
+  }
+}
+
+fn is_rule(words: [Str], is_external: Bool) -> Bool {
+  var is_action = false
+  for word in words[1..] {
+    if word == "then" and words[0] == "accept" {
+      is_action = true
+    } else if not is_rule_word(word, is_action, is_external) {
+      return false
+    }
+  }
+
+  names = Set.of(words.map(word => word.cut('=').0))
+  words[0] is "accept" | "reject" and names.size == words.size and words.last() != "then"
+}
+
+// The lines that have rules, or else the first bad line.
+type PolicyVerdict = blank | rules(List<Int>) | bad_line(Int)
+
+fn plain_policy_verdict(text: Str) -> PolicyVerdict {
+  var is_external: Bool? = none, lines = List<Int>()
+  for index, line in text.lines() {
+    words = line.cut('#').0.words().list()
+    if hides_damage(line) { return :bad_line(index + 1) }
+    match (is_external, words) {
+      (_, []) => {}
+      (none, ["internal"]) => is_external = false
+      (none, ["external", ours]) if is_number(ours) and number(ours) != 0 => is_external = true
+      (some(kind), _) if is_rule(words, kind) => lines.push(index + 1)
+      else => return :bad_line(index + 1)
+    }
+  }
+
+  if is_external is none { :blank } else { :rules(lines) }
+}
+
+fn policy_verdict(text: Str) -> PolicyVerdict {
+  found = policy_text.parse(text) catch bad { return :bad_line(bad.number) }
+  if found is some(policy) { :rules(policy.rules.map(rule => rule.line)) } else { :blank }
+}
+
+fn compare_policy(bytes: [u8]) {
+  text = bytes.utf8() else panic("the damage keeps it UTF-8")
+  expect (text, policy_verdict(text)) == (text, plain_policy_verdict(text))
+}
+
+fn sound_policy(is_external: Bool) -> List<u8> {
+  """
+    # A policy
+    {if is_external { "external 10" } else { "internal" }}
+    reject block=10.0.0.0/8:8-32,192.0.2.0/24,0.0.0.0/0:19-20 from=local,4294967295  # Ours
+
+    accept community=65535:*,0:65535 via=1,2 then next-hop=192.0.2.1 med=4294967295
+    accept then add-communities=1:2,3:4 remove-communities=1:*,5:6
+    accept from=3 then {if is_external { "prepend=1,1" } else { "local-pref=0" }}
+    reject
+    """.into_bytes()
+}
+
+test "every cut, lost character and stray one in a policy is judged as the README says" {
+  whole = sound_policy(each(true, false))
+  expect policy_verdict(whole.utf8_lossy()) == :rules([3, 5, 6, 7, 8])
+  for at in 0..whole.size {
+    compare_policy(whole[..at])
+    compare_policy(whole[..at] + whole[at + 1..])
+    for stray in "{strays}*".bytes {
+      compare_policy(concat([whole[..at], [stray], whole[at..]]))
+      compare_policy(concat([whole[..at], [stray], whole[at + 1..]]))
+    }
+  }
+}
+
+test "drawn damage to a policy is judged as the README says" (seed: Int, is_external: Bool) {
+  var rng = random.new(seed)
+  for separator in "\n ,:=.-".bytes {
+    var text = sound_policy(is_external)
+    for _ in 0..3 {
+      text = damaged(text, separator, edit rng)
+      compare_policy(text)
     }
   }
 }
