@@ -1,0 +1,204 @@
+#!/usr/bin/env python3
+"""Rewrites plans as a person would, word by word from README.md, and compares that with --policy.
+
+The last case is a million routes against a list of 10,000 blocks.
+"""
+import collections
+import ipaddress
+import os
+import random
+import subprocess
+import time
+
+# A route is a dict from each attribute's name to its list of items, and a rule's conditions and
+# actions are the same. The choices are few, so that rules often match and routes come out alike.
+BLOCKS = ["0.0.0.0/0", "10.0.0.0/7", "10.0.0.0/8", "10.0.0.0/15", "10.0.0.0/16", "10.255.0.0/16",
+          "10.255.255.0/24", "10.255.255.128/25", "11.0.0.0/16", "255.255.255.255/32"]
+NUMBERS = ["1", "2", "4200000001"]
+HOPS = NUMBERS + ["(1)", "(3)", "{2}", "{1,3}", "[2,3]"]
+COMMUNITIES = ["1:1", "1:2", "2:1", "65535:1"] * 3 + ["65535:65281", "65535:65282", "65535:65283"]
+PATTERNS = COMMUNITIES + ["1:*", "2:*", "65535:*"] * 2
+EXTENDED = ["0002000000000040", "4000000000000001", "8000000000000001", "c000000000000001"]
+
+
+def holds(name, item, block, route):
+    path = route["path"]
+    if name == "block":
+        base, _, lengths = item.partition(":")
+        if not lengths:
+            return block == base
+        shortest, longest = map(int, lengths.split("-"))
+        network = ipaddress.ip_network(block)
+        is_within = network.subnet_of(ipaddress.ip_network(base))
+        return is_within and shortest <= network.prefixlen <= longest
+    if name == "community":
+        return any(item in forms(community) for community in route.get("communities", []))
+    if name == "via":
+        return any(item in hop.strip("(){}[]").split(",") for hop in path)
+    return all(hop[0] in "([" for hop in path) if item == "local" else path[-1:] == [item]
+
+
+def forms(community):
+    return {community, community.split(":")[0] + ":*"}
+
+
+def rewritten(route, ours, actions):
+    sent = collections.defaultdict(list, route)
+    if ours:
+        sent["med"] = sent["local-pref"] = []
+        sent["path"] = [hop for hop in sent["path"] if hop[0] not in "(["]
+        sent["others"] = [other for other in sent["others"] if other.split(":")[1] != "80"]
+        extended = sent["extended-communities"]
+        sent["extended-communities"] = [each for each in extended if not int(each[:2], 16) & 0x40]
+    for name in ["next-hop", "med", "local-pref"]:
+        sent[name] = actions.get(name, sent[name])
+    removed = set(actions.get("remove-communities", []))
+    kept = [community for community in sent["communities"] if not forms(community) & removed]
+    sent["communities"] = kept + actions.get("add-communities", [])
+    sent["path"] = ([ours] if ours else []) + actions.get("prepend", []) + sent["path"]
+    return sent
+
+
+def exported(plan, ours, rules):
+    """Returns the neighbor's table, and the report. A rule that rejects has None for its actions."""
+    table, counts = {}, collections.Counter()
+    marks = {"65535:65281", "65535:65282", "65535:65283"} if ours else {"65535:65282"}
+    for block, route in plan.items():
+        if marks & set(route.get("communities", [])):
+            counts["withheld"] += 1
+            continue
+        for at, (conditions, actions) in enumerate(rules):
+            if all(any(holds(name, item, block, route) for item in items)
+                   for name, items in conditions.items()):
+                counts[at] += 1
+                if actions is not None:
+                    table[block] = rewritten(route, ours, actions)
+                break
+        else:
+            counts["unmatched"] += 1
+    report = "".join(
+        f"policy line {at + 2}: {counts[at]} {'rejected' if actions is None else 'accepted'}\n"
+        for at, (_, actions) in enumerate(rules)
+    )
+    return table, report + f"policy: {counts['unmatched']} unmatched, {counts['withheld']} withheld\n"
+
+
+def words(settings):
+    given = [(name, items) for name, items in settings.items() if items or name == "path"]
+    return " ".join(f"{name}={','.join(items)}" for name, items in given)
+
+
+def table_lines(table):
+    return [f"{block} {words(route)}" for block, route in table.items()]
+
+
+def rule_line(conditions, actions):
+    verb = "reject" if actions is None else "accept"
+    return f"{verb} {words(conditions)}" + (f" then {words(actions)}" if actions else "")
+
+
+def write(name, lines):
+    with open(name, "w") as file:
+        file.writelines(line + "\n" for line in lines)
+
+
+def diff(arguments):
+    command = [os.environ["PROGRAM"], "diff", *arguments.split(), "--allow-empty-plan", "-o", "-"]
+    result = subprocess.run(command, capture_output=True)
+    assert result.returncode == 0, result
+    return result.stdout, result.stderr.decode()
+
+
+def check(report):
+    """The plan and policy must have just the effect of the file by-hand, and only once."""
+    started = time.monotonic()
+    stream, said = diff("session --plan plan --policy policy")
+    seconds = time.monotonic() - started
+    expected_stream, summary = diff("session --plan by-hand")
+    assert said == report + summary, (said, report + summary)
+    assert stream == expected_stream
+    with open("sent", "wb") as file:
+        file.write(stream)
+    assert diff("session sent --plan plan --policy policy")[0] == b""
+    return seconds
+
+
+def some(rng, choices, fewest=1):
+    return rng.choices(choices, k=rng.randint(fewest, 3))
+
+
+def some_of(rng, settings):
+    return dict(rng.sample(list(settings.items()), rng.randint(0, len(settings) - 1)))
+
+
+def random_route(rng):
+    return {"next-hop": ["10.0.0.1"], "path": some(rng, HOPS, 0)} | some_of(rng, {
+        "origin": ["egp"],
+        "med": ["7"],
+        "local-pref": ["100"],
+        "aggregator": ["1:10.0.0.9"],
+        "communities": some(rng, COMMUNITIES),
+        "large-communities": ["1:1:1"],
+        "extended-communities": some(rng, EXTENDED),
+        "others": some(rng, ["9:80:0a000001", "200:c0:aa", "201:e0:", "202:80:bb"]),
+    })
+
+
+def random_range(rng):
+    block = rng.choice(BLOCKS)
+    length = int(block.split("/")[1])
+    lengths = sorted(max(length, rng.choice([0, 8, 15, 16, 24, 25, 32])) for _ in range(2))
+    return rng.choice([block, f"{block}:{lengths[0]}-{lengths[1]}"])
+
+
+def random_rule(rng, ours):
+    conditions = some_of(rng, {
+        "block": [random_range(rng) for _ in range(rng.randint(1, 5))],
+        "community": some(rng, PATTERNS),
+        "via": some(rng, NUMBERS + ["3"]),
+        "from": some(rng, NUMBERS + ["local"]),
+    })
+    actions = {
+        "next-hop": ["192.0.2.1"],
+        "med": [rng.choice(["0", "7"])],
+        "remove-communities": some(rng, PATTERNS),
+        "add-communities": some(rng, COMMUNITIES),
+    } | ({"prepend": some(rng, NUMBERS)} if ours else {"local-pref": ["0"]})
+    return conditions, rng.choice([None, some_of(rng, actions), some_of(rng, actions)])
+
+
+def check_drawn(seed):
+    rng = random.Random(seed)
+    ours = rng.choice([None, "1", "4200000001"])
+    routes = [random_route(rng) for _ in range(5)]
+    plan = {block: rng.choice(routes) for block in rng.sample(BLOCKS, 8)}
+    rules = [random_rule(rng, ours) for _ in range(rng.randint(0, 5))]
+    table, report = exported(plan, ours, rules)
+    held = {block: rng.choice([rng.choice(routes), table.get(block, routes[0])])
+            for block in rng.sample(BLOCKS, 5)}
+    write("session", ["open four-byte-as"] * 2 + [f"announce {line}" for line in table_lines(held)])
+    write("plan", table_lines(plan))
+    write("policy", [f"external {ours}" if ours else "internal"] + [rule_line(*r) for r in rules])
+    write("by-hand", table_lines(table))
+    check(report)
+
+
+def check_large():
+    """Of every hundred /24s, the list has the first. Its other ranges have every length."""
+    blocks = [f"{1 + (i >> 16)}.{i >> 8 & 255}.{i & 255}.0/24" for i in range(1_000_000)]
+    items = [f"{block}:24-32" for block in blocks[::100]]
+    items += [f"0.0.0.0/{length}:32-32" for length in range(33)]
+    write("session", ["open four-byte-as"] * 2)
+    write("policy", ["external 1", f"reject block={','.join(items)}", "accept then med=5"])
+    lines = [(blocks[at : at + 10], at + 2) for at in range(0, len(blocks), 10)]
+    write("plan", (f"{' '.join(group)} next-hop=10.0.0.1 path=(7),{last}" for group, last in lines))
+    write("by-hand", (f"{' '.join(group[last % 100 == 2 :])} next-hop=10.0.0.1 path=1,{last} med=5"
+                      for group, last in lines))
+    seconds = check("policy line 2: 10000 rejected\npolicy line 3: 990000 accepted\n"
+                    "policy: 0 unmatched, 0 withheld\n")
+    assert seconds < 30, f"a million routes took {seconds:.0f} s"
+
+
+for seed in range(500):
+    check_drawn(seed)
+check_large()
