@@ -5,6 +5,26 @@ import ./blocks { Block, Length }
 pub data BlockRange { within: Block, shortest: Length, longest: Length }
   where within.length <= shortest <= longest
 
+spec fn is_in_range(block: Block, range: BlockRange) -> Bool {
+  addresses = 1 << (32 - range.within.length)
+  range.within.address <= block.address < range.within.address + addresses
+    and range.shortest <= block.length <= range.longest
+}
+
+fn entry_for(block: Block, outer: Length) -> (Block, Length) {
+  (Block.containing(block.address, outer), block.length)
+}
+
+spec fn is_entry(entry: (Block, Length), range: BlockRange) -> Bool {
+  entry.0 == range.within and range.shortest <= entry.1 <= range.longest
+}
+
+proof fn in_range_is_entry(block: Block, range: BlockRange) {
+  claim is_in_range(block, range) == is_entry(entry_for(block, range.within.length), range) by {
+    cases range.within.length
+  }
+}
+
 pub type BlockList {
   // A range has an entry for each length that it allows.
   entries: Set<(Block, Length)>,
@@ -14,15 +34,39 @@ pub type BlockList {
 }
 
 pub fn BlockList.new(ranges: [BlockRange]) -> BlockList {
+  claim every block: Block {
+    result.has(block) == any range in ranges { is_in_range(block, range) }
+  }
+
   var entries = Set<(Block, Length)>(), outer_lengths = List<Length>()
-  for range in ranges {
+  for at, range in ranges {
+    invariant every done in ranges[..at] { outer_lengths.has(done.within.length) }
+    invariant every entry: (Block, Length) {
+      entries.has(entry) == any done in ranges[..at] { is_entry(entry, done) }
+    }
+
     outer_lengths.push_unique(range.within.length)
-    for length in range.shortest..range.longest + 1 { entries.add((range.within, Length(length))) }
+    spec before = entries
+    for length in range.shortest..range.longest + 1 {
+      invariant every entry: (Block, Length) {
+        entries.has(entry) == (before.has(entry) or (is_entry(entry, range) and entry.1 < length))
+      }
+
+      entries.add((range.within, Length(length)))
+    }
+  }
+
+  prove every block: Block {
+    every range in ranges {
+      is_in_range(block, range) == is_entry(entry_for(block, range.within.length), range)
+    }
+  } by {
+    in_range_is_entry(block, range)
   }
 
   BlockList { entries, outer_lengths }
 }
 
 pub fn BlockList.has(self, block: Block) -> Bool {
-  @outer_lengths.any(outer => @entries.has((Block.containing(block.address, outer), block.length)))
+  @outer_lengths.any(outer => @entries.has(entry_for(block, outer)))
 }

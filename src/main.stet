@@ -183,6 +183,17 @@ fn diff(files: SessionFiles, options: Diff) {
       and identical(start, opened)
   }
 
+  // A withheld route is never announced, and an external neighbor is told nothing internal.
+  claim before repack.checked_bytes(checked, _, _) {
+    if options.policy is not none {
+      last read_plan returned plan and last read_policy returned policy and every draft in checked {
+        every block in draft.announced {
+          draft.attributes is some(sent) and policies.is_safe(block, sent, policy, plan)
+        }
+      }
+    }
+  }
+
   // Only what was checked is saved or listed.
   claim before save(_, saved) {
     last repack.checked_bytes returned checked and saved == checked

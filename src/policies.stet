@@ -2,7 +2,7 @@
 import ./attributes { Attributes }
 import ./blocks { Block }
 import ./conditions { Condition }
-import ./rewrites { Actions, Neighbor }
+import ./rewrites { Actions, Neighbor, may_leave }
 import ./routes { Shared, Table }
 
 pub type Policy { pub readonly neighbor: Neighbor, pub readonly rules: List<Rule> = [] }
@@ -44,25 +44,99 @@ fn is_withheld(route: Attributes, neighbor: Neighbor) -> Bool {
     or (neighbor is :external(_) and (marks.has(no_export) or marks.has(no_export_subconfed)))
 }
 
+pub spec fn must_withhold(route: Attributes, neighbor: Neighbor) -> Bool {
+  any community in route.communities.items {
+    community / 65536 == 65535 and match neighbor {
+      :internal => community % 65536 == 65282
+      :external(_) => 65281 <= community % 65536 <= 65283
+    }
+  }
+}
+
+spec fn matches(rule: Rule, block: Block, route: Attributes) -> Bool {
+  every condition in rule.conditions { condition.holds(block, route) }
+}
+
 fn Policy.decide(self, block: Block, route: Attributes) -> Decision {
+  claim (result is :withheld) == must_withhold(route, @neighbor)
+  claim match result {
+    :withheld => true
+    :unmatched => every rule in @rules { not matches(rule, block, route) }
+    :rule(at) => at < @rules.size
+      and matches(@rules[at], block, route)
+      and every earlier in 0..at { not matches(@rules[earlier], block, route) }
+  }
+
   if is_withheld(route, @neighbor) { return :withheld }
   first = @rules.find_where(rule => rule.conditions.all(condition => condition.holds(block, route)))
   if first is some(at) { :rule(at) } else { :unmatched }
 }
 
+// Returns what a rule makes of a route that it has decided, or none if it rejects it.
+fn Policy.outcome(self, at: Size, route: Shared) -> Shared? {
+  proved require at < @rules.size
+  claim (result is none) == (@rules[at].verdict is :reject)
+  claim if result is some(sent) and @rules[at].verdict is :accept(actions) {
+    sent.value == rewrites.rewritten(route.value, @neighbor, actions)
+  }
+
+  :accept(actions) = @rules[at].verdict else return none
+  Frozen.of(rewrites.rewritten(route.value, @neighbor, actions))
+}
+
+// What the neighbor should hold for a block.
+spec fn told(policy: Policy, plan: Table, block: Block) -> Shared? {
+  route = plan.get(block) else return none
+  :rule(at) = policy.decide(block, route.value) else return none
+  policy.outcome(at, route)
+}
+
+// Whatever the rules say, the block is in the plan and isn't withheld, and the route is fit to be
+// seen by an external neighbor.
+pub spec fn is_safe(block: Block, sent: Shared, policy: Policy, plan: Table) -> Bool {
+  plan.get(block) is some(route)
+    and not must_withhold(route.value, policy.neighbor)
+    and if policy.neighbor is :external(ours) { may_leave(sent.value, ours) } else { true }
+}
+
+spec fn times_decided(
+  policy: Policy,
+  routes: [MapEntry<Block, Shared>],
+  decision: Decision,
+) -> Int {
+  routes.count(route => policy.decide(route.key, route.value.value) == decision)
+}
+
 pub fn export(policy: Policy, plan: Table) -> Export {
+  claim every block: Block { result.table.get(block) == told(policy, plan, block) }
+  claim every block, sent in result.table { is_safe(block, sent, policy, plan) }
+  claim every decision: Decision {
+    result.count(decision) == times_decided(policy, plan.entry_list(), decision)
+  }
+
   var table = Table(), counts = Map<Decision, Int>()
 
   // Each rule rewrites a set of attributes once, so that its blocks still share one copy.
-  var rewritten = Map<(Size, Shared), Shared>()
+  var outcomes = Map<(Size, Shared), Shared?>()
   for block, route in plan {
+    invariant every key, saved in outcomes {
+      key.0 < policy.rules.size and saved == policy.outcome(key.0, key.1)
+    }
+
+    invariant every each: Block {
+      table.get(each) == if _rest.has(each) { none } else { told(policy, plan, each) }
+    }
+
+    invariant every counted: Decision {
+      (counts.get(counted) else 0) + times_decided(policy, _rest.entry_list(), counted)
+        == times_decided(policy, plan.entry_list(), counted)
+    }
+
     decision = policy.decide(block, route.value)
     counts.increment(decision)
-    if decision is :rule(at) and policy.rules[at].verdict is :accept(actions) {
-      table[block] = rewritten.get_or_insert_by((at, route), () => {
-        Frozen.of(rewrites.rewritten(route.value, policy.neighbor, actions))
-      })
-    }
+    :rule(at) = decision else continue
+    outcome = outcomes.get_or_insert_by((at, route), () => policy.outcome(at, route))
+    if outcome is some(sent) { table[block] = sent }
   }
 
   Export { table, counts }
