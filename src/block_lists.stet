@@ -20,9 +20,7 @@ spec fn is_entry(entry: (Block, Length), range: BlockRange) -> Bool {
 }
 
 proof fn in_range_is_entry(block: Block, range: BlockRange) {
-  claim is_in_range(block, range) == is_entry(entry_for(block, range.within.length), range) by {
-    cases range.within.length
-  }
+  claim is_in_range(block, range) == is_entry(entry_for(block, range.within.length), range)
 }
 
 pub type BlockList {
