@@ -1,25 +1,27 @@
 # Notes
 
 ## Open question
-- Should a run that's refused still withdraw a withheld route that the neighbor holds? For now it
-  writes nothing, as any refusal does, so the route stays until a run succeeds. That includes a plan
-  whose routes are all withheld, which needs `--allow-empty-plan`.
+- Should `--leave` keep a held route whose block the policy withholds, because the plan marks it
+  no-advertise or no-export? The ticket keeps every listed route, but doesn't name rule 10, which says
+  that such a route is never left with the neighbor. For now rule 10 wins, and it's withdrawn. To keep
+  it, take the block out of the plan.
 
 ## Rules that must always hold
 1. A neighbor that replays the output ends up with exactly the planned table. With `--policy`, that's
-   just the accepted routes, as rewritten, so the same plan and policy then send nothing.
+   just the accepted routes, as rewritten. A block that `--leave` lists stays as the neighbor holds it,
+   or stays absent, except as rule 10 says. The same command then sends nothing.
 2. A route that hasn't changed is never announced again, and no block is mentioned twice.
 3. Network numbers are four bytes wide only when both sides offered that.
 4. Blocks share an announcement only if all their attributes match.
 5. No message is larger than the session's size limit.
 6. A damaged session, plan or policy is refused, and nothing is written, even if the damage is in a
-   route that would be rejected or a rule that matches nothing.
+   route that would be rejected or left, or a rule that matches nothing.
 7. No block is withdrawn until every announcement has been sent, and no message does both.
 8. An empty plan, or one that a policy leaves empty, withdraws nothing unless `--allow-empty-plan`
-   asks for that.
+   asks for that. That's judged before `--leave` applies.
 9. No announcement carries a `next-hop`, `path`, `aggregator` or `others` that README.md rules out.
-10. A route that the plan marks no-advertise, or no-export if the neighbor is external, is never
-    announced or left with the neighbor, whatever a policy's rules say.
+10. With `--policy`, a route that the plan marks no-advertise, or no-export if the neighbor is external,
+    is never announced or left with the neighbor, whatever the rules or `--leave` say.
 11. Every announcement to an `external N` neighbor has a path that begins with N, no confederation hop
     and no `local-pref`.
 
@@ -53,6 +55,8 @@
 - Standard input or a pipe can be only one of the inputs, by whatever names.
 - `--out` is replaced whole or not at all, and can't be a file that's an input, even by a link or
   through standard input. A file that another program pipes in can't be recognized.
+- A refused run writes nothing, so a withheld route that the neighbor holds stays until a run succeeds.
+  That includes a plan whose routes are all withheld, which needs `--allow-empty-plan`.
 - A policy may have no rules, and then every route is rejected. One with no `internal` or `external N`
   line is refused, even with `--allow-empty-plan`.
 - A policy's list may repeat an item or have items that overlap. `prepend` keeps its order and repeats.
@@ -62,4 +66,9 @@
   hop, unless all its hops are a confederation's, which is `local`.
 - Each block is judged by itself, so withholding one doesn't withhold another that's inside it.
 - `community`, `remove-communities` and `add-communities` don't look at large or extended communities.
-- The report counts the plan's blocks, whether or not they've changed. The summary counts the result's.
+- The report counts the plan's blocks, whether or not they've changed or are left. The summary counts
+  those of the table that the neighbor should hold, after `--leave`.
+- An empty or malformed `--leave` is a wrong command line, and is found before any file is read.
+- If `--leave` is given more than once, all its lists count.
+- A left route stays whatever its own attributes are, even no-export. Only the plan's marks withhold.
+- A block outside `--leave` is withdrawn as planned, even if its replacement is left unannounced.
