@@ -4,8 +4,10 @@ must only panic explicitly
 import cli
 import io
 import system
+import ./block_lists { BlockList }
 import ./decode
 import ./encode { Draft }
+import ./leaving
 import ./policies { Policy }
 import ./policy_text
 import ./repack
@@ -39,6 +41,7 @@ type Command =
 data Diff {
   plan: cli.FileOrDash,     // the planned table
   policy: cli.FileOrDash?,  // the rules that choose and rewrite the plan's routes for this neighbor
+  leave: List<Text>,        // leave these blocks as the neighbor holds them, as in 0.0.0.0/0:32-32
   out: cli.FileOrDash?,     // write the messages here as BGP bytes, and don't list them
   as4_path: Bool,           // on a two-byte session, send four-byte numbers in AS4_PATH
   // accept a plan with no routes, or none that the policy accepts, which withdraws everything
@@ -49,7 +52,7 @@ data Diff {
 type SessionFiles = List<cli.FileOrDash> where it.size > 0
 
 Options is cli.Cli { command as "COMMAND" }
-Diff is cli.Cli { out as "-o --out" }
+Diff is cli.Cli { leave as "--leave LIST", out as "-o --out" }
 
 // A file was read, but what it says can't be used.
 data Refusal { reason: Text }
@@ -105,8 +108,17 @@ fn read_policy(file: cli.FileOrDash) -> Policy {
   found else fail Refusal { reason: "{file.text()}: it has no `internal` or `external N` line" }
 }
 
-// Returns the table that the neighbor should hold, and any policy's report.
-fn read_goal(options: Diff) -> (Table, Text) {
+// Every `--leave` counts, since dropping one would withdraw the routes that it was meant to keep.
+fn parse_leave(lists: [Text]) -> BlockList? {
+  if lists.is_empty() { return none }
+  policy_text.parse_block_list(lists.join(",")) else fail cli.invalid(
+    "repack",
+    "--leave takes a list like 192.0.2.0/24,10.0.0.0/8:16-24, with no bits set past a block's length",
+  )
+}
+
+// Returns the table that the plan and any policy ask for, and the policy's report.
+fn read_wanted(options: Diff) -> (Table, Text) {
   plan = read_plan(options.plan)
 
   // A program that fails while piping in a plan leaves an empty one.
@@ -203,12 +215,14 @@ fn diff(files: SessionFiles, options: Diff) {
     last repack.checked_bytes(checked, _, _) returned _ and identical(listed, checked)
   }
 
+  leave = parse_leave(options.leave)
   var inputs = files + [options.plan]
   if options.policy is some(file) { inputs.push(file) }
   check_files(inputs, options.out?.path())
 
   (session, terms) = read_session(files)
-  (planned, report) = read_goal(options)
+  (wanted, report) = read_wanted(options)
+  planned = if leave is some(left) { leaving.goal(wanted, session.table, left) } else { wanted }
   drafts = repack.messages(session.table, planned, terms, options.as4_path) catch e {
     fail Refusal { reason: "{e}" }
   }

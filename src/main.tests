@@ -653,3 +653,183 @@ test "a mistake is refused even in a rule that matches nothing" with scenarios {
       )
   })
 }
+
+// ## With --leave
+
+// Lists the messages. It also saves and replays them, and expects a second run to send nothing.
+fn diff_leaving(session: Str, plan: Str, list: Str, options: Str = "") -> CommandResult {
+  write_file("session", session)
+  write_file("plan", plan)
+  write_file("out", "old")
+  rest = "--plan plan --leave={list} {options}"
+  listed = run_command("diff session {rest}")
+  saved = run_command("diff session {rest} -o out")
+  expect saved == CommandResult { ..listed, stdout: "" }
+  if listed.exit_code == 0 {
+    again = run_command("diff session out {rest}")
+    expect again.exit_code == 0 and again.stdout == ""
+  } else {
+    expect listed.stdout == "" and read_file("out") == "old"
+  }
+
+  listed
+}
+
+fn expect_sent(result: CommandResult, listing: Str, counts: Str) {
+  expect result.exit_code == 0 and result.stdout == listing
+  expect result.stderr.contains(counts)
+}
+
+const filtered_session = """
+  open four-byte-as
+  open four-byte-as
+  announce 192.0.2.0/24 198.51.100.0/24 next-hop=10.0.0.1 path=64500
+  announce 192.0.2.7/32 203.0.113.9/32 next-hop=192.0.2.66 path=64500 communities=65535:666
+  """
+
+test "a left route stays though the plan omits it" with scenarios {
+  plan = "192.0.2.0/24 next-hop=10.0.0.1 path=64500 med=5\n"
+  listing = """
+    # message 1, 54 bytes
+    announce 192.0.2.0/24 next-hop=10.0.0.1 path=64500 origin=igp med=5
+    # message 2, 27 bytes
+    withdraw 198.51.100.0/24
+
+    """
+  with_tool(() => {
+    listed = diff_leaving(filtered_session, plan, "0.0.0.0/0:32-32")
+    expect_sent(listed, listing, "1 announced, 1 withdrawn, 2 unchanged")
+  })
+}
+
+test "a left route stays though the plan changes it, but those inside it don't" with scenarios {
+  session =
+    no_routes_held + "announce 10.0.0.0/8 10.1.0.0/16 10.2.0.0/16 next-hop=10.0.0.1 path=64500\n"
+  plan = "10.0.0.0/8 10.1.0.0/16 next-hop=10.0.0.1 path=64500 med=5\n"
+  listing = """
+    # message 1, 53 bytes
+    announce 10.1.0.0/16 next-hop=10.0.0.1 path=64500 origin=igp med=5
+    # message 2, 26 bytes
+    withdraw 10.2.0.0/16
+
+    """
+  with_tool(() => {
+    listed = diff_leaving(session, plan, "10.0.0.0/8")
+    expect_sent(listed, listing, "1 announced, 1 withdrawn, 1 unchanged")
+  })
+}
+
+test "a left block that isn't held isn't announced or counted, in one list or two" with scenarios {
+  plan = "10.0.0.0/15 10.2.0.0/16 10.3.0.0/24 10.4.0.0/25 11.0.0.0/16 192.0.2.0/24"
+    + " next-hop=10.0.0.1 path=64500\n"
+  listing = """
+    # message 1, 54 bytes
+    announce 10.0.0.0/15 10.4.0.0/25 11.0.0.0/16 next-hop=10.0.0.1 path=64500 origin=igp
+
+    """
+  separator = each(",", " --leave ")
+  with_tool(() => {
+    listed = diff_leaving(no_routes_held, plan, "10.0.0.0/8:16-24{separator}192.0.2.0/24")
+    expect_sent(listed, listing, "3 announced, 0 withdrawn, 0 unchanged")
+  })
+}
+
+test "a left route stays though a rule rejects or rewrites it, and is reported" with scenarios {
+  blocks = "10.1.0.0/16 10.2.0.0/16 192.0.2.0/24 198.51.100.0/24"
+  session = "{no_routes_held}announce {blocks} next-hop=10.0.0.1 path=64500\n"
+  plan = "{blocks} next-hop=10.0.0.1 path=\n"
+  listing = """
+    # message 1, 51 bytes
+    announce 198.51.100.0/24 next-hop=10.0.0.1 path=64500,64500 origin=igp
+    # message 2, 26 bytes
+    withdraw 10.2.0.0/16
+
+    """
+  counts = """
+    policy line 2: 2 rejected
+    policy line 3: 2 accepted
+    policy: 0 unmatched, 0 withheld
+    1 announced, 1 withdrawn, 2 unchanged
+    """
+  with_tool(() => {
+    write_file(
+      "policy",
+      "external 64500\nreject block=10.0.0.0/8:8-32\naccept then prepend=64500\n",
+    )
+    listed = diff_leaving(session, plan, "10.1.0.0/16,192.0.2.0/24", "--policy policy")
+    expect_sent(listed, listing, counts)
+  })
+}
+
+test "a left block's planned values, width and size aren't judged, but damage is" with scenarios {
+  session = "open four-byte-as\nopen\nannounce 192.0.2.0/24 next-hop=10.0.0.1 path=64500\n"
+  plan = """
+    192.0.2.0/24 next-hop=10.0.0.1 path=64500,4200000001
+    198.51.100.0/24 next-hop=10.0.0.1 path=64500
+    203.0.113.0/24 next-hop=0.0.0.0 path=64500
+
+    """
+  listing = """
+    # message 1, 45 bytes
+    announce 198.51.100.0/24 next-hop=10.0.0.1 path=64500 origin=igp
+
+    """
+  (list, counts) = ("192.0.2.0/24,203.0.113.0/24", "1 announced, 0 withdrawn, 1 unchanged")
+  too_large = "10.0.0.0/8 next-hop=1.1.1.1 path= others=99:c0:{"00".repeat(4096)}"
+  with_tool(() => {
+    expect_sent(diff_leaving(session, plan, list), listing, counts)
+    expect_sent(diff_leaving(session, plan + too_large, "{list},10.0.0.0/8"), listing, counts)
+    expect diff_leaving(session, plan + too_large, list)
+      == refused("can't announce 10.0.0.0/8: {repack.Obstacle.too_large.message}")
+    expect diff_leaving(session, plan + "10.0.0.0/8 path=1", "{list},10.0.0.0/8")
+      == refused("plan: line 4: `next-hop` is missing")
+  })
+}
+
+test "an empty or malformed list is a wrong command line" with scenarios {
+  list = each(
+    "192.0.2.0/24,10.0.0.0/8:7-24",
+    "",
+    ",",
+    "192.0.2.0/24,",
+    "192.0.2.1/24",
+    "0.0.0.0/0:32",
+    "0.0.0.0/0:32-33",
+    "block=192.0.2.0/24",
+    "192.0.2.0/24#",
+    " --leave 192.0.2.0/24",
+    "192.0.2.0/24 --leave=",
+  )
+  with_tool(() => {
+    // It's found first, even if the session would be refused.
+    for session in [filtered_session, ""] {
+      result = diff_leaving(session, "192.0.2.0/24 next-hop=10.0.0.1 path=64500\n", list)
+      expect result.exit_code == 2 and result.stderr.contains("--leave")
+    }
+  })
+}
+
+test "left routes don't make an empty plan or result acceptable" with scenarios {
+  (list, listing) =
+    ("0.0.0.0/0:32-32", "# message 1, 31 bytes\nwithdraw 192.0.2.0/24 198.51.100.0/24\n")
+  with_tool(() => {
+    expect diff_leaving(filtered_session, "# nothing\n", list)
+      == refused("plan: it has no routes; see --allow-empty-plan")
+    allowed = diff_leaving(filtered_session, "# nothing\n", list, "--allow-empty-plan")
+    expect_sent(allowed, listing, "0 announced, 2 withdrawn, 2 unchanged")
+
+    write_file("policy", "internal\nreject")
+    expect diff_leaving(filtered_session, plan_text, list, "--policy policy")
+      == refused("policy: it accepts no routes; see --allow-empty-plan")
+  })
+}
+
+test "a plan isn't empty just because all its blocks are left" with scenarios {
+  options = each("", "--policy policy")
+  listing = "# message 1, 35 bytes\nwithdraw 192.0.2.0/24 198.51.100.0/24 203.0.113.0/24\n"
+  with_tool(() => {
+    write_file("policy", "internal\naccept")
+    listed = diff_leaving(three_routes, plan_text, "10.0.0.0/8:8-32", options)
+    expect_sent(listed, listing, "0 announced, 3 withdrawn, 0 unchanged")
+  })
+}

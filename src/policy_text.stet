@@ -102,7 +102,7 @@ fn each_setting(words: [Str], handle: fn(Str, Str) fails Mistake) {
 
 fn parse_condition(name: ConditionName, list: Str) -> Condition? {
   match name {
-    :block => :block(BlockList(try parse_list(list, parse_block_range)))
+    :block => :block(try parse_block_list(list))
     :community => :community(try parse_community_list(list))
     :via => :via(Set.of(try parse_list(list, parse_u32)))
     :from => :from(Set.of(try parse_list(list, parse_source)))
@@ -121,6 +121,10 @@ fn set_action(edit actions: Actions, name: ActionName, value: Str) -> ()? {
   }
 
   ()
+}
+
+pub fn parse_block_list(list: Str) -> BlockList? {
+  BlockList(try parse_list(list, parse_block_range))
 }
 
 fn parse_block_range(text: Str) -> BlockRange? {
