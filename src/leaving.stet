@@ -1,13 +1,16 @@
 // Leaves some blocks as the neighbor holds them.
 import ./block_lists { BlockList }
+import ./blocks { Block }
 import ./routes { Table }
 
-// Returns the wanted table, except that it has just what's held for each block in the list.
-pub fn goal(take wanted: Table, held: Table, list: BlockList) -> Table {
+// Returns the wanted table, except that it has just what's held for each block in the list. A
+// withheld block is never kept, since a policy mustn't leave such a route with the neighbor.
+pub fn goal(take wanted: Table, held: Table, list: BlockList, withheld: [Block]) -> Table {
   wanted.retain((block, _) => not list.has(block))
   for block, route in held {
     if list.has(block) { wanted[block] = route }
   }
 
+  for block in withheld { wanted.swap_remove(block) }
   wanted
 }

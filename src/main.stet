@@ -5,6 +5,7 @@ import cli
 import io
 import system
 import ./block_lists { BlockList }
+import ./blocks { Block }
 import ./decode
 import ./encode { Draft }
 import ./leaving
@@ -117,8 +118,9 @@ fn parse_leave(lists: [Text]) -> BlockList? {
   )
 }
 
-// Returns the table that the plan and any policy ask for, and the policy's report.
-fn read_wanted(options: Diff) -> (Table, Text) {
+// Returns the table that the plan and any policy ask for, the blocks that the policy withholds, and
+// its report.
+fn read_wanted(options: Diff) -> (Table, List<Block>, Text) {
   plan = read_plan(options.plan)
 
   // A program that fails while piping in a plan leaves an empty one.
@@ -126,7 +128,7 @@ fn read_wanted(options: Diff) -> (Table, Text) {
     fail Refusal { reason: "{options.plan.text()}: it has no routes; see --allow-empty-plan" }
   }
 
-  file = options.policy else return (plan, "")
+  file = options.policy else return (plan, [], "")
   policy = read_policy(file)
   export = policies.export(policy, plan)
   if export.table.is_empty() and not options.allow_empty_plan {
@@ -134,7 +136,7 @@ fn read_wanted(options: Diff) -> (Table, Text) {
   }
 
   report = policy_text.report(policy, export)
-  (take export.table, report)
+  (take export.table, take export.withheld, report)
 }
 
 // Says which file or pipe an input is, however it was named.
@@ -221,8 +223,13 @@ fn diff(files: SessionFiles, options: Diff) {
   check_files(inputs, options.out?.path())
 
   (session, terms) = read_session(files)
-  (wanted, report) = read_wanted(options)
-  planned = if leave is some(left) { leaving.goal(wanted, session.table, left) } else { wanted }
+  (wanted, withheld, report) = read_wanted(options)
+  planned = if leave is some(left) {
+    leaving.goal(wanted, session.table, left, withheld)
+  } else {
+    wanted
+  }
+
   drafts = repack.messages(session.table, planned, terms, options.as4_path) catch e {
     fail Refusal { reason: "{e}" }
   }

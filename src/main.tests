@@ -833,3 +833,35 @@ test "a plan isn't empty just because all its blocks are left" with scenarios {
     expect_sent(listed, listing, "0 announced, 3 withdrawn, 0 unchanged")
   })
 }
+
+test "a withheld route is withdrawn though it's left, and only the plan's marks count"
+    with scenarios {
+  session = no_routes_held
+    + "announce 1.0.0.0/8 2.0.0.0/8 3.0.0.0/8 next-hop=10.0.0.1 path=1\n"
+    + "announce 4.0.0.0/8 5.0.0.0/8 next-hop=10.0.0.1 path=1 communities=65535:65282\n"
+  plan = """
+    1.0.0.0/8 next-hop=10.0.0.1 path= communities=65535:65281
+    2.0.0.0/8 6.0.0.0/8 next-hop=10.0.0.1 path= communities=65535:65282
+    3.0.0.0/8 next-hop=10.0.0.1 path= communities=65535:65283
+    4.0.0.0/8 next-hop=10.0.0.1 path=
+    """
+  (neighbor, listing, counts): (Str, Str, Str) = each(
+    (
+      "internal",
+      "# message 1, 25 bytes\nwithdraw 2.0.0.0/8\n",
+      "2 withheld\n0 announced, 1 withdrawn, 4 unchanged",
+    ),
+    (
+      "external 1",
+      "# message 1, 29 bytes\nwithdraw 1.0.0.0/8 2.0.0.0/8 3.0.0.0/8\n",
+      "4 withheld\n0 announced, 3 withdrawn, 2 unchanged",
+    ),
+  )
+  with_tool(() => {
+    write_file("policy", "{neighbor}\naccept")
+    expect_sent(diff_leaving(session, plan, "0.0.0.0/0:0-32", "--policy policy"), listing, counts)
+
+    // Only a policy withholds.
+    expect_sent(diff_leaving(session, plan, "0.0.0.0/0:0-32"), "", "0 withdrawn, 5 unchanged")
+  })
+}

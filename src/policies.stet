@@ -28,8 +28,9 @@ pub fn Policy.add(edit self, take rule: Rule) -> Bool {
 // What settles a route. A rule is given by its position in the policy.
 pub type Decision = withheld | unmatched | rule(Size)
 
-// The table that the neighbor should hold, and how many of the plan's routes met each decision.
-pub data Export { table: Table, counts: Map<Decision, Int> }
+// The table that the neighbor should hold, the blocks that it must not hold, and how many of the
+// plan's routes met each decision.
+pub data Export { table: Table, withheld: List<Block>, counts: Map<Decision, Int> }
 
 pub fn Export.count(self, decision: Decision) -> Int { @counts.get(decision) else 0 }
 
@@ -114,7 +115,7 @@ pub fn export(policy: Policy, plan: Table) -> Export {
     result.count(decision) == times_decided(policy, plan.entry_list(), decision)
   }
 
-  var table = Table(), counts = Map<Decision, Int>()
+  var table = Table(), withheld = List<Block>(), counts = Map<Decision, Int>()
 
   // Each rule rewrites a set of attributes once, so that its blocks still share one copy.
   var outcomes = Map<(Size, Shared), Shared?>()
@@ -134,10 +135,11 @@ pub fn export(policy: Policy, plan: Table) -> Export {
 
     decision = policy.decide(block, route.value)
     counts.increment(decision)
+    if decision is :withheld { withheld.push(block) }
     :rule(at) = decision else continue
     outcome = outcomes.get_or_insert_by((at, route), () => policy.outcome(at, route))
     if outcome is some(sent) { table[block] = sent }
   }
 
-  Export { table, counts }
+  Export { table, withheld, counts }
 }
