@@ -1,7 +1,8 @@
 #!/usr/bin/env python3
-"""Rewrites plans as a person would, word by word from README.md, and compares that with --policy.
+"""Rewrites plans as a person would, word by word from README.md, and compares that with --policy
+and --leave.
 
-The last case is a million routes against a list of 10,000 blocks.
+The last cases are a million routes against lists of thousands of blocks.
 """
 import collections
 import ipaddress
@@ -59,12 +60,16 @@ def rewritten(route, ours, actions):
     return sent
 
 
+def is_withheld(route, ours):
+    marks = {"65535:65281", "65535:65282", "65535:65283"} if ours else {"65535:65282"}
+    return bool(marks & set(route.get("communities", [])))
+
+
 def exported(plan, ours, rules):
     """Returns the neighbor's table, and the report. A rule that rejects has None for its actions."""
     table, counts = {}, collections.Counter()
-    marks = {"65535:65281", "65535:65282", "65535:65283"} if ours else {"65535:65282"}
     for block, route in plan.items():
-        if marks & set(route.get("communities", [])):
+        if is_withheld(route, ours):
             counts["withheld"] += 1
             continue
         for at, (conditions, actions) in enumerate(rules):
@@ -81,6 +86,17 @@ def exported(plan, ours, rules):
         for at, (_, actions) in enumerate(rules)
     )
     return table, report + f"policy: {counts['unmatched']} unmatched, {counts['withheld']} withheld\n"
+
+
+def left(table, held, items, withheld):
+    """Returns the neighbor's table when the blocks that the items match are left."""
+    result = {}
+    for block in BLOCKS:
+        is_listed = any(holds("block", item, block, {"path": []}) for item in items)
+        source = held if is_listed and block not in withheld else table
+        if block in source:
+            result[block] = source[block]
+    return result
 
 
 def words(settings):
@@ -109,17 +125,17 @@ def diff(arguments):
     return result.stdout, result.stderr.decode()
 
 
-def check(report):
-    """The plan and policy must have just the effect of the file by-hand, and only once."""
+def check(options, report):
+    """The plan and options must have just the effect of the file by-hand, and only once."""
     started = time.monotonic()
-    stream, said = diff("session --plan plan --policy policy")
+    stream, said = diff(f"session --plan plan {options}")
     seconds = time.monotonic() - started
     expected_stream, summary = diff("session --plan by-hand")
     assert said == report + summary, (said, report + summary)
     assert stream == expected_stream
     with open("sent", "wb") as file:
         file.write(stream)
-    assert diff("session sent --plan plan --policy policy")[0] == b""
+    assert diff(f"session sent --plan plan {options}")[0] == b""
     return seconds
 
 
@@ -180,7 +196,14 @@ def check_drawn(seed):
     write("plan", table_lines(plan))
     write("policy", [f"external {ours}" if ours else "internal"] + [rule_line(*r) for r in rules])
     write("by-hand", table_lines(table))
-    check(report)
+    check("--policy policy", report)
+
+    items = [random_range(rng) for _ in range(rng.randint(1, 5))]
+    withheld = {block for block, route in plan.items() if is_withheld(route, ours)}
+    write("by-hand", table_lines(left(table, held, items, withheld)))
+    check(f"--policy policy --leave {','.join(items)}", report)
+    write("by-hand", table_lines(left(plan, held, items, set())))
+    check(f"--leave {','.join(items)}", "")
 
 
 def check_large():
@@ -194,11 +217,28 @@ def check_large():
     write("plan", (f"{' '.join(group)} next-hop=10.0.0.1 path=(7),{last}" for group, last in lines))
     write("by-hand", (f"{' '.join(group[last % 100 == 2 :])} next-hop=10.0.0.1 path=1,{last} med=5"
                       for group, last in lines))
-    seconds = check("policy line 2: 10000 rejected\npolicy line 3: 990000 accepted\n"
+    seconds = check("--policy policy",
+                    "policy line 2: 10000 rejected\npolicy line 3: 990000 accepted\n"
                     "policy: 0 unmatched, 0 withheld\n")
+    assert seconds < 30, f"a million routes took {seconds:.0f} s"
+
+
+def check_large_leave():
+    """The plan changes a million /24s and omits 100,000 /32s. The list, which is about as long as an
+    argument can be, has all the /32s, one /24 in 200, and a range of every length."""
+    blocks = [f"{1 + (i >> 16)}.{i >> 8 & 255}.{i & 255}.0/24" for i in range(1_000_000)]
+    hosts = " ".join(block.replace(".0/24", ".1/32") for block in blocks[::10])
+    items = blocks[::200] + [f"0.0.0.0/{length}:32-32" for length in range(33)]
+    changed = " ".join(block for at, block in enumerate(blocks) if at % 200)
+    before, after = "next-hop=10.0.0.1 path=1", "next-hop=10.0.0.2 path=1"
+    write("session", ["open four-byte-as"] * 2 + [f"announce {' '.join(blocks)} {hosts} {before}"])
+    write("plan", [f"{' '.join(blocks)} {after}"])
+    write("by-hand", [f"{changed} {after}", f"{' '.join(blocks[::200])} {hosts} {before}"])
+    seconds = check(f"--leave {','.join(items)}", "")
     assert seconds < 30, f"a million routes took {seconds:.0f} s"
 
 
 for seed in range(500):
     check_drawn(seed)
 check_large()
+check_large_leave()
