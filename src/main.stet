@@ -163,6 +163,25 @@ fn check_files(inputs: [cli.FileOrDash], out: Path?) {
   }
 }
 
+// The goal is the wanted table, except that a listed block that isn't withheld is as it's held.
+spec fn is_goal(
+  goal: Table,
+  wanted: Table,
+  held: Table,
+  leave: BlockList?,
+  withheld: [Block],
+) -> Bool {
+  left = leave else return identical(goal, wanted)
+  every block: Block {
+    goal.get(block)
+      == if left.has(block) and not withheld.has(block) {
+        held.get(block)
+      } else {
+        wanted.get(block)
+      }
+  }
+}
+
 fn diff(files: SessionFiles, options: Diff) {
   // The messages go from the session that was read, on its terms.
   claim before repack.messages(from, _, sent_terms, allows_as4_path) {
@@ -172,22 +191,42 @@ fn diff(files: SessionFiles, options: Diff) {
       and allows_as4_path == options.as4_path
   }
 
-  // They go to the plan that was read, or to what the policy that was read makes of it.
-  claim before repack.messages(_, to, _, _) {
-    last read_plan returned plan
+  // They go to the plan that was read, or to what the policy that was read makes of it, apart
+  // from the blocks that are left.
+  claim before repack.messages(held, to, _, _) {
+    last parse_leave(lists) returned leave
+      and lists == options.leave
+      and (leave is none) == options.leave.is_empty()
+      and last read_plan returned plan
       and if options.policy is none {
-        identical(to, plan)
+        is_goal(to, plan, held, leave, [])
       } else {
         last read_policy returned policy
           and last policies.export(applied, given) returned export
           and identical(applied, policy)
           and identical(given, plan)
-          and identical(to, export.table)
+          and is_goal(to, export.table, held, leave, export.withheld)
       }
   }
 
-  // An empty table withdraws nothing unless the user asked for that.
-  claim before repack.messages(_, to, _, _) { options.allow_empty_plan or not to.is_empty() }
+  // An empty plan or result withdraws nothing unless the user asked for that, whatever is left.
+  claim before repack.messages(_, _, _, _) {
+    options.allow_empty_plan
+      or if options.policy is none {
+        last read_plan returned plan and not plan.is_empty()
+      } else {
+        last policies.export returned export and not export.table.is_empty()
+      }
+  }
+
+  // The neighbor never ends up with a withheld route, even for a block that's left.
+  claim before repack.messages(_, to, _, _) {
+    if options.policy is not none {
+      last read_plan returned plan
+        and last read_policy returned policy
+        and every block, _ in to { not policies.withholds(policy, plan, block) }
+    }
+  }
 
   claim before repack.checked_bytes(checked, start, goal) {
     last repack.messages(_, to, _, _) returned chosen

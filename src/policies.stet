@@ -100,6 +100,10 @@ pub spec fn is_safe(block: Block, sent: Shared, policy: Policy, plan: Table) -> 
     and if policy.neighbor is :external(ours) { may_leave(sent.value, ours) } else { true }
 }
 
+pub spec fn withholds(policy: Policy, plan: Table, block: Block) -> Bool {
+  plan.get(block) is some(route) and must_withhold(route.value, policy.neighbor)
+}
+
 spec fn times_decided(
   policy: Policy,
   routes: [MapEntry<Block, Shared>],
@@ -111,6 +115,7 @@ spec fn times_decided(
 pub fn export(policy: Policy, plan: Table) -> Export {
   claim every block: Block { result.table.get(block) == told(policy, plan, block) }
   claim every block, sent in result.table { is_safe(block, sent, policy, plan) }
+  claim every block: Block { result.withheld.has(block) == withholds(policy, plan, block) }
   claim every decision: Decision {
     result.count(decision) == times_decided(policy, plan.entry_list(), decision)
   }
@@ -126,6 +131,10 @@ pub fn export(policy: Policy, plan: Table) -> Export {
 
     invariant every each: Block {
       table.get(each) == if _rest.has(each) { none } else { told(policy, plan, each) }
+    }
+
+    invariant every each: Block {
+      withheld.has(each) == (not _rest.has(each) and withholds(policy, plan, each))
     }
 
     invariant every counted: Decision {
