@@ -76,3 +76,61 @@ Each of these was seen, exits with 0, and could hurt. The first four aren't in R
    are all listed withdraws every unlisted one without `--allow-empty-plan`, as the ticket asks.
 8. **Should `internal` insist on a `local-pref`?** A route without one is announced, though RFC 4271
    requires it there, so the neighbor may not reach the planned table.
+
+## 2027-01-07, a second look, of bae452e
+The code hasn't changed, so all of the above stands. This review looked elsewhere, and found one bug,
+which needs an unusual OPEN. No wrong message came from ordinary, whole inputs.
+
+### What was tried
+- OPENs with a dozen capabilities, or with one given twice. Graceful restart, a connection that's
+  dropped or that collides with another, odd AS4_PATHs, and the gaps that NOTES.md names.
+- 600 series of five nights, each starting from the earlier nights' bytes or lists, mostly with
+  `--as4-path`. They had /0 and /32, sets of 255, and runs of 256 confederation hops. Each of the 1,900
+  runs that weren't refused reached its plan, and `table`'s output as a plan then sent nothing.
+- 6,000 plans and policies with a stray character or a huge number caused no panic. Also UTF-16,
+  Latin-1, terminal escapes, and about 35 odd command lines, such as `--policy ""`.
+- `--out` as a named pipe, a socket, a dangling link, a descriptor, or a name that's long or isn't
+  UTF-8. Closed streams, a limit on file size, eight runs at once, and signals during a save. The file
+  was always whole or untouched, though a signal leaves a hidden file beside it.
+- 50,000 session files, 6 million UPDATEs of churn, a piped session of 4.4 GB, and a million routes
+  that share 3,000 bytes of attributes. Each took under 4 s. 50,000 routes with a `block` rule for each
+  took 15 s, which is the slowness of bug 1 above.
+
+### Bug
+**1. An ADD-PATH session gives a wrong table if an OPEN lists IPv4 twice,** once to send and once to
+receive. RFC 7911 has one value for both, so this should be rare, and no router was seen to do it.
+
+    def message(kind, body):
+        body = bytes.fromhex(body)
+        return b"\xff" * 16 + (19 + len(body)).to_bytes(2, "big") + bytes([kind]) + body
+    open("session", "wb").write(
+        message(1, "04 fbf4 005a 00000001 0c 020a 4508 00010102 00010101")  # send, and receive
+        + message(1, "04 fde7 005a 00000002 08 0206 4504 00010101")         # receive
+        + message(2, "0000 0012 40010100 4002040201fbf4 4003040a000001 00000001 180a0000"))
+
+Run that with Python, and then `repack table session`. The UPDATE announces 10.0.0.0/24 as path 1.
+- Right: exit 1. README.md says that a session that uses ADD-PATH is refused, and if the OPEN counts as
+  malformed, NOTES.md refuses it too. It is refused if the first OPEN's two entries are swapped.
+- Seen: exit 0, and a table of 0.0.0.0/0, 0.0.0.0/1 and 0.0.0.0/10, none of which was announced. With a
+  plan that has none of these blocks, `diff` withdraws those three, and leaves 10.0.0.0/24 with the
+  neighbor. Two separate ADD-PATH capabilities in one OPEN give the same table.
+
+### For the owner to decide
+Each of these was seen, exits with 0, and could hurt. The first two aren't in README.md or NOTES.md.
+1. **Should README.md warn against beginning a plan with `table` if the policy is external?** It calls
+   that a good start, but the held paths already begin with our number. With `table session.txt` as the
+   plan, and a policy of `external 64500` and `accept`, all three routes are announced again with the
+   path 64500,64500. That may move traffic, and each new plan made that way adds another hop.
+2. **Should a NOTIFICATION empty the table under graceful restart?** If both OPENs have RFC 8538's N
+   bit, a neighbor keeps its routes through most NOTIFICATIONs, until an end-of-table marker or a
+   timeout. A session announces 198.51.100.0/24, is reset with Cease 6/4, and opens again. For a plan
+   without that block, `diff` sends neither a withdrawal nor the marker, so the route would linger.
+3. **Should a capture of both directions get a warning?** You ruled that a session has only the UPDATEs
+   sent to the neighbor, but it needs both OPENs, so an unfiltered capture is an easy slip. If we
+   announce 198.51.100.0/24 and the neighbor withdraws its own route for it, `diff` leaves ours in place
+   though the plan omits it. On an external session, paths that begin with each OPEN's number are a sign.
+4. **Should a path with the neighbor's own number be refused?** With OPENs from 64500 and 64999,
+   `path=64500,64999` is announced. The neighbor would drop it as a loop, along with the route that it
+   replaces. `others=25:c0:00`, which has a length that RFC 7606 rules out, is announced too.
+5. **Should `--out` refuse to replace a text file?** `cat plan.txt | repack diff session.txt --plan -
+   -o plan.txt` replaces the plan with BGP bytes. NOTES.md says that a piped file can't be recognized.
