@@ -1,11 +1,5 @@
 # Notes
 
-## Open question
-- Should `--leave` keep a held route whose block the policy withholds, because the plan marks it
-  no-advertise or no-export? The ticket keeps every listed route, but doesn't name rule 10, which says
-  that such a route is never left with the neighbor. For now rule 10 wins, and it's withdrawn. To keep
-  it, take the block out of the plan.
-
 ## Rules that must always hold
 1. A neighbor that replays the output ends up with exactly the planned table. With `--policy`, that's
    just the accepted routes, as rewritten. A block that `--leave` lists stays as the neighbor holds it,
@@ -71,4 +65,5 @@
 - An empty or malformed `--leave` is a wrong command line, and is found before any file is read.
 - If `--leave` is given more than once, all its lists count.
 - A left route stays whatever its own attributes are, even no-export. Only the plan's marks withhold.
+  To keep a held route that the policy withholds, take its block out of the plan.
 - A block outside `--leave` is withdrawn as planned, even if its replacement is left unannounced.

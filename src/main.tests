@@ -865,3 +865,21 @@ test "a withheld route is withdrawn though it's left, and only the plan's marks 
     expect_sent(diff_leaving(session, plan, "0.0.0.0/0:0-32"), "", "0 withdrawn, 5 unchanged")
   })
 }
+
+test "a withheld route is withdrawn though the plan has it just as it's held" with scenarios {
+  blackhole = "next-hop=10.0.0.1 path=64500 communities=65535:666,65535:65281"
+  session = "open\nopen\nannounce 192.0.2.7/32 192.0.2.8/32 {blackhole}\n"
+  plan = "10.0.0.0/8 next-hop=10.0.0.1 path=64501\n192.0.2.7/32 {blackhole}\n"
+  listing = """
+    # message 1, 45 bytes
+    announce 10.0.0.0/8 next-hop=10.0.0.1 path=64500,64501 origin=igp
+    # message 2, 28 bytes
+    withdraw 192.0.2.7/32
+
+    """
+  with_tool(() => {
+    write_file("policy", "external 64500\naccept\n")
+    listed = diff_leaving(session, plan, "0.0.0.0/0:32-32", "--policy policy")
+    expect_sent(listed, listing, "1 withheld")
+  })
+}
