@@ -18,6 +18,7 @@
     is never announced or left with the neighbor, whatever the rules or `--leave` say.
 11. Every announcement to an `external N` neighbor has a path that begins with N, no confederation hop
     and no `local-pref`.
+12. No plan or policy that the command line names is silently ignored.
 
 ## Other rules
 - `--as4-path` has to be asked for. Without it, no four-byte number travels in AS4_PATH.

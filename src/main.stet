@@ -299,7 +299,7 @@ fn summary(drafts: [Draft], planned: Table, bytes: Size) -> Text {
 }
 
 fn main() -> u8 {
-  options = cli.read<Options>("repack") catch e { return cli.report(e) }
+  options = cli.read<Options>("repack", reject_repeats: true) catch e { return cli.report(e) }
   match options.command {
     :table(files) => print_table(files)
     :diff(files, diff_options) => diff(files, diff_options)
