@@ -8,12 +8,12 @@ pub fn message(code: u8, body: [u8]) -> List<u8> {
 }
 
 // The two sides' OPENs, which differ in their identifiers.
-pub fn open(capabilities: Str) -> List<u8> { open_from("c0000201", capabilities) }
-pub fn reply(capabilities: Str) -> List<u8> { open_from("c0000202", capabilities) }
+pub fn open(capabilities: Str) -> List<u8> { open_from(64500, "c0000201", capabilities) }
+pub fn reply(capabilities: Str) -> List<u8> { open_from(64500, "c0000202", capabilities) }
 
-fn open_from(id: Str, capabilities: Str) -> List<u8> {
-  value = hex(capabilities)
-  message(1, concat([hex("04 fbf4 005a {id}"), [u8(value.size + 2), 2, u8(value.size)], value]))
+pub fn open_from(network: Int, id: Str, capabilities: Str = "") -> List<u8> {
+  (head, value) = (hex("04 {network.hex(4)} 005a {id}"), hex(capabilities))
+  message(1, concat([head, [u8(value.size + 2), 2, u8(value.size)], value]))
 }
 
 pub const four_byte_capability = "41 04 0000fbf4"
