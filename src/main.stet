@@ -12,9 +12,10 @@ import ./leaving
 import ./policies { Policy }
 import ./policy_text
 import ./repack
+import ./rewrites { Neighbor }
 import ./route_text
 import ./routes { Table }
-import ./sessions { Session, Terms }
+import ./sessions { Offer, Session, Terms }
 
 // Nothing is saved or printed once a reader has found damage.
 spec fn is_undamaged() -> Bool {
@@ -182,6 +183,23 @@ spec fn is_goal(
   }
 }
 
+// Both OPENs are saved ones, and their networks differ.
+spec fn joins_two_networks(opens: [Offer]) -> Bool {
+  opens is [first, second]
+    and first.router is some(one)
+    and second.router is some(other)
+    and one.network != other.network
+}
+
+// An internal session stays in one network, and just one end of an external one is ours.
+spec fn agrees_with(neighbor: Neighbor, opens: [Offer]) -> Bool {
+  match neighbor {
+    :internal => not joins_two_networks(opens)
+    :external(ours) => opens.any(offer => offer.router is none)
+      or opens.count(offer => offer.router?.network == u32(ours)) == 1
+  }
+}
+
 fn diff(files: SessionFiles, options: Diff) {
   // The messages go from the session that was read, on its terms.
   claim before repack.messages(from, _, sent_terms, allows_as4_path) {
@@ -242,6 +260,29 @@ fn diff(files: SessionFiles, options: Diff) {
       last read_plan returned plan and last read_policy returned policy and every draft in checked {
         every block in draft.announced {
           draft.attributes is some(sent) and policies.is_safe(block, sent, policy, plan)
+        }
+      }
+    }
+  }
+
+  // No message is written under a policy that the saved OPENs contradict.
+  claim before repack.messages(_, _, _, _) {
+    if options.policy is not none {
+      last read_policy returned policy
+        and last read_session returned (opened, _)
+        and agrees_with(policy.neighbor, opened.opens)
+    }
+  }
+
+  // Whatever a policy says, it tells another network no no-export route and no `local-pref`.
+  claim before repack.checked_bytes(checked, start, _) {
+    if options.policy is not none and joins_two_networks(start.opens) {
+      last read_plan returned plan and every draft in checked {
+        every block in draft.announced {
+          plan.get(block) is some(route)
+            and not route.value.communities.items.has(0xffff_ff01)
+            and draft.attributes is some(sent)
+            and sent.value.local_pref is none
         }
       }
     }
