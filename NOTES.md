@@ -19,6 +19,7 @@
 11. Every announcement to an `external N` neighbor has a path that begins with N, no confederation hop
     and no `local-pref`.
 12. No plan or policy that the command line names is silently ignored.
+13. No message is written under a policy that the session's saved OPENs contradict.
 
 ## Other rules
 - `--as4-path` has to be asked for. Without it, no four-byte number travels in AS4_PATH.
@@ -27,7 +28,7 @@
 - A session is refused for any IPv6 UPDATE, even an end-of-table marker, or for a message of over 4096
   bytes unless both sides offered extended messages.
 - A table is what the neighbor was told, before its own policy. Nothing checks for loops, a reachable
-  next hop, or whether LOCAL_PREF suits the session.
+  next hop or, without `--policy`, whether LOCAL_PREF suits the session.
 - These don't make a route differ: the order of attributes, how a path is cut into sequences, the
   order or repeats of communities or of a set's members, bits past a block's length in a message, and
   the Partial flag of an attribute that has a name in a plan. That flag is written as 0.

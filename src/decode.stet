@@ -183,6 +183,16 @@ fn offer_of(router: Router, capabilities: [Capability]) -> Offer {
         or capabilities.any(each => each.code == 1 and each.value is [0, 1, _, 1]))
   }
 
+  // The four-byte capability's number stands in for the one in the OPEN's own field.
+  claim if succeeds {
+    result.router is some(sender)
+      and if result.four_byte_numbers {
+        capabilities.any(each => each.code == 65 and each.value.be32(0) == sender.network)
+      } else {
+        sender.network == router.network
+      }
+  }
+
   // A side that names no families has just IPv4 unicast.
   var offer = Offer {
     router,

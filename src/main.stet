@@ -119,9 +119,37 @@ fn parse_leave(lists: [Text]) -> BlockList? {
   )
 }
 
+// Both OPENs are saved ones, and their networks differ.
+spec fn joins_two_networks(opens: [Offer]) -> Bool {
+  opens is [first, second]
+    and first.router is some(one)
+    and second.router is some(other)
+    and one.network != other.network
+}
+
+// An internal session stays in one network, and just one end of an external one is ours.
+spec fn agrees_with(neighbor: Neighbor, opens: [Offer]) -> Bool {
+  match neighbor {
+    :internal => not joins_two_networks(opens)
+    :external(ours) => opens.any(offer => offer.router is none)
+      or opens.count(offer => offer.router?.network == u32(ours)) == 1
+  }
+}
+
+fn check_neighbor(policy: cli.FileOrDash, neighbor: Neighbor, session: Session) {
+  claim if session.opens.size == 2 { succeeds == agrees_with(neighbor, session.opens) }
+
+  if session.networks() is some((first, second)) and not neighbor.suits(first, second) {
+    fail Refusal {
+      reason: "{policy.text()}: its first line doesn't suit the session, "
+        + "whose OPENs are from {first} and {second}",
+    }
+  }
+}
+
 // Returns the table that the plan and any policy ask for, the blocks that the policy withholds, and
 // its report.
-fn read_wanted(options: Diff) -> (Table, List<Block>, Text) {
+fn read_wanted(options: Diff, session: Session) -> (Table, List<Block>, Text) {
   plan = read_plan(options.plan)
 
   // A program that fails while piping in a plan leaves an empty one.
@@ -131,6 +159,7 @@ fn read_wanted(options: Diff) -> (Table, List<Block>, Text) {
 
   file = options.policy else return (plan, [], "")
   policy = read_policy(file)
+  check_neighbor(file, policy.neighbor, session)
   export = policies.export(policy, plan)
   if export.table.is_empty() and not options.allow_empty_plan {
     fail Refusal { reason: "{file.text()}: it accepts no routes; see --allow-empty-plan" }
@@ -180,23 +209,6 @@ spec fn is_goal(
       } else {
         wanted.get(block)
       }
-  }
-}
-
-// Both OPENs are saved ones, and their networks differ.
-spec fn joins_two_networks(opens: [Offer]) -> Bool {
-  opens is [first, second]
-    and first.router is some(one)
-    and second.router is some(other)
-    and one.network != other.network
-}
-
-// An internal session stays in one network, and just one end of an external one is ours.
-spec fn agrees_with(neighbor: Neighbor, opens: [Offer]) -> Bool {
-  match neighbor {
-    :internal => not joins_two_networks(opens)
-    :external(ours) => opens.any(offer => offer.router is none)
-      or opens.count(offer => offer.router?.network == u32(ours)) == 1
   }
 }
 
@@ -303,7 +315,7 @@ fn diff(files: SessionFiles, options: Diff) {
   check_files(inputs, options.out?.path())
 
   (session, terms) = read_session(files)
-  (wanted, withheld, report) = read_wanted(options)
+  (wanted, withheld, report) = read_wanted(options, session)
   planned = if leave is some(left) {
     leaving.goal(wanted, session.table, left, withheld)
   } else {

@@ -7,6 +7,14 @@ import ./wire
 pub type Neighbor = internal | external(Network)
 pub type Network = u32 where it != 0
 
+// Says whether a session between these networks can be with such a neighbor. Either may be ours.
+pub fn Neighbor.suits(self, first: u32, second: u32) -> Bool {
+  match self {
+    :internal => first == second
+    :external(ours) => first != second and (first == ours or second == ours)
+  }
+}
+
 pub data Actions {
   next_hop: u32? = none,
   med: u32? = none,

@@ -78,7 +78,7 @@ pub type Session {
   pub readonly stage: Stage,
   pub readonly table: Table,
   // The OPENs since the last NOTIFICATION.
-  pub readonly opens: ProofOnly<List<Offer>> = proof_only([]),
+  pub readonly opens: List<Offer> = [],
 }
   claim match @stage {
     :new | :closed => @opens.size == 0
@@ -127,7 +127,7 @@ pub fn Session.receive(edit self, message: Message) {
         :established(_) => fail Problem.extra_open
       }
 
-      @opens = proof_only(@opens + [offer])
+      @opens.push(offer)
     }
     :update(update) => {
       if @stage is not :established(_) { fail Problem.early_update }
@@ -135,7 +135,7 @@ pub fn Session.receive(edit self, message: Message) {
     }
     :notification => {
       @stage = :closed
-      @opens = proof_only([])
+      @opens.clear()
       @table.clear()
     }
     :other => {}
@@ -154,4 +154,10 @@ pub fn Session.terms(self) -> Terms {
     :new | :half_open(_) => fail Problem.not_opened
     :closed => fail Problem.closed
   }
+}
+
+// Returns the numbers in the two OPENs, or none if either is missing or made up.
+pub fn Session.networks(self) -> (u32, u32)? {
+  [first, second] = @opens else return none
+  (try first.router?.network, try second.router?.network)
 }
