@@ -40,3 +40,29 @@ expect_text plan '11.0.0.0/8'
 "$PROGRAM" table missing 2> /dev/null | expect_exit 1 "$PROGRAM" diff session --plan -
 expect_text err --allow-empty-plan
 test ! -s out
+
+# Runs a command that should be refused as a wrong command line, wherever its output goes.
+expect_wrong() {
+  code=0
+  "$@" 2> err || code=$?
+  [ "$code" = 2 ] || { echo "$*: expected exit code 2, but got $code: $(cat err)" >&2; exit 1; }
+}
+
+# Appending to a session's file keeps it up to date.
+expect_exit 0 "$PROGRAM" diff session --plan plan -o sent.bgp
+printf '12.0.0.0/8 next-hop=192.0.2.1 path=64500 origin=igp\n' > plan
+"$PROGRAM" diff session sent.bgp --plan plan -o - >> sent.bgp 2> err
+"$PROGRAM" table session sent.bgp | tail -n +2 | cmp - plan
+
+# The shell empties sent.bgp before the program can read it.
+cp sent.bgp kept.bgp
+expect_wrong "$PROGRAM" diff session sent.bgp --plan plan -o - > sent.bgp
+test ! -s sent.bgp
+cp kept.bgp sent.bgp
+expect_wrong "$PROGRAM" table session sent.bgp > sent.bgp
+test ! -s sent.bgp
+expect_exit 0 "$PROGRAM" table session sent.bgp
+
+cp plan kept
+expect_wrong "$PROGRAM" diff session --plan plan -o - >> plan
+cmp plan kept
