@@ -11,11 +11,12 @@ SESSION = b"open\nopen\nannounce 10.0.0.0/8 next-hop=192.0.2.1 path=64500\n"
 PLAN = b"11.0.0.0/8 next-hop=192.0.2.1 path=64500\n"
 POLICY = b"internal\naccept\n"
 STDIN_NAMES = ["-", "/dev/stdin", "/dev/fd/0", "stdin-link"]
+FILE_NAMES = ["input", os.path.abspath("input"), "soft", "hard"]
 
 
-def run(command, **options):
+def run(command, stdout=subprocess.PIPE, **options):
     words = [os.environ["PROGRAM"], *command.split()]
-    return subprocess.run(words, capture_output=True, timeout=60, **options)
+    return subprocess.run(words, stdout=stdout, stderr=subprocess.PIPE, timeout=60, **options)
 
 
 def write(name, contents):
@@ -77,10 +78,6 @@ def a_file_can_be_read_twice():
 
 
 def an_input_is_never_overwritten():
-    write("input", b"")
-    os.symlink("input", "soft")
-    os.link("input", "hard")
-    file_names = ["input", os.path.abspath("input"), "soft", "hard"]
     roles = [
         ("diff {} --plan plan -o {}", SESSION),
         ("diff session {} --plan plan -o {}", b"withdraw 10.0.0.0/8\n"),
@@ -89,17 +86,64 @@ def an_input_is_never_overwritten():
     ]
     for command, contents in roles:
         write("input", contents)
-        for name, out, mode in itertools.product(file_names + STDIN_NAMES, file_names, ["r", "r+"]):
+        for name, out, mode in itertools.product(FILE_NAMES + STDIN_NAMES, FILE_NAMES, ["r", "r+"]):
             with open("input", mode) as stdin:
                 result = run(command.format(name, out), stdin=stdin)
             assert is_refused(result) and read("input") == contents, result
 
 
+def redirected(command, contents, target, mode):
+    """Runs a command with the file `input` as standard input, and the target opened as a shell opens
+    it for >, >> or 1<>. Returns the result, and what the target held just before and after."""
+    write("input", contents)
+    write("saved", b"old")
+    with open("input") as stdin, open(target, mode) as stdout:
+        before = read(target)
+        result = run(command, stdin=stdin, stdout=stdout)
+    return result, before, read(target)
+
+
+def only_a_session_with_contents_can_be_standard_output():
+    """Any other input is refused untouched. That one gets just what another file would."""
+    more = b"withdraw 10.0.0.0/8\n"
+    diffs = [
+        ("diff {} --plan plan", SESSION, "session"),
+        ("diff session {} --plan plan", more, "session"),
+        ("diff {} session --plan plan --policy policy", b"# nothing\n", "session"),
+        ("diff session --plan {} --allow-empty-plan", PLAN, "plan"),
+        ("diff session --plan plan --policy {}", POLICY, "policy"),
+    ]
+    roles = [("table {}", SESSION, "session"), ("table session {}", more, "session")]
+    for out in ["", "-o -", "-o saved"]:
+        roles += [(f"{command} {out}", contents, role) for command, contents, role in diffs]
+
+    names = FILE_NAMES + STDIN_NAMES
+    for (form, whole, role), name, mode in itertools.product(roles, names, ["w", "a", "r+"]):
+        command = form.format(name)
+        write("other", b"")
+        result, _, printed = redirected(command, whole, "other", mode)
+        assert result.returncode == 0, result
+
+        for contents in [whole, b""]:
+            result, before, after = redirected(command, contents, "input", mode)
+            if role == "session" and before:
+                expected = before + printed if mode == "a" else printed + before[len(printed) :]
+                assert (result.returncode, after) == (0, expected), (mode, result)
+            else:
+                assert result.returncode == 2 and b"standard output" in result.stderr, (mode, result)
+                assert (after, read("saved")) == (before, b"old"), (mode, result)
+
+
+def standard_output_may_be_a_device_that_is_read():
+    command = "diff session /dev/null --plan - --allow-empty-plan"
+    run(command, stdin=subprocess.DEVNULL, stdout=subprocess.DEVNULL, check=True)
+
+
 def any_other_output_is_written():
     expected = run("diff session --plan plan -o -", check=True).stdout
-    for redirected, command in [("plan", "--plan -"), ("saved", "--plan plan")]:
+    for name, command in [("plan", "--plan -"), ("saved", "--plan plan")]:
         write("saved", b"old")
-        with open(redirected) as stdin:
+        with open(name) as stdin:
             run(f"diff session {command} -o saved", stdin=stdin, check=True)
         assert read("saved") == expected
 
@@ -109,6 +153,10 @@ def any_other_output_is_written():
 
 write("session", SESSION)
 write("plan", PLAN)
+write("policy", POLICY)
+write("input", b"")
+os.symlink("input", "soft")
+os.link("input", "hard")
 os.symlink("/dev/stdin", "stdin-link")
 LISTING = run("diff session --plan plan", check=True).stdout
 
@@ -117,3 +165,5 @@ a_file_can_be_read_twice()
 a_pipe_is_never_two_inputs()
 any_other_output_is_written()
 an_input_is_never_overwritten()
+standard_output_may_be_a_device_that_is_read()
+only_a_session_with_contents_can_be_standard_output()
