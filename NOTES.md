@@ -50,7 +50,9 @@
 - The output has only UPDATEs, with no OPEN and no end-of-table marker. It's empty if nothing changed.
 - Standard input or a pipe can be only one of the inputs, by whatever names.
 - `--out` is replaced whole or not at all, and can't be a file that's an input, even by a link or
-  through standard input. A file that another program pipes in can't be recognized.
+  through standard input.
+- A file that another program pipes in or out can't be recognized as `--out` or as standard output.
+- Standard error isn't compared with the inputs, so `>> plan 2>&1` appends the refusal to the plan.
 - A refused run writes nothing, so a withheld route that the neighbor holds stays until a run succeeds.
   That includes a plan whose routes are all withheld, which needs `--allow-empty-plan`.
 - A policy may have no rules, and then every route is rejected. One with no `internal` or `external N`

@@ -87,7 +87,7 @@ fn read_session(files: SessionFiles) -> (Session, Terms) {
 }
 
 fn print_table(files: SessionFiles) {
-  check_files(files, out: none)
+  check_files(files, plan_and_policy: [], out: none)
   (session, terms) = read_session(files)
   io.with_stdout(add => {
     add("# {session.table.size.with_noun("route", "routes")}; {terms}\n")
@@ -172,7 +172,9 @@ fn read_wanted(options: Diff, session: Session) -> (Table, List<Block>, Text) {
 // Says which file or pipe an input is, however it was named.
 fn stat_of(input: cli.FileOrDash) -> io.Stat? { io.stat(input.path() else "/dev/stdin") }
 
-fn check_files(inputs: [cli.FileOrDash], out: Path?) {
+fn check_files(session: [cli.FileOrDash], plan_and_policy: [cli.FileOrDash], out: Path?) {
+  inputs = session + plan_and_policy
+
   // A second read of standard input or a pipe would find it empty.
   if inputs.count(input => input.path() is none) > 1 {
     fail cli.invalid("repack", "only one input can be -")
@@ -189,6 +191,17 @@ fn check_files(inputs: [cli.FileOrDash], out: Path?) {
     if written.kind is not :char_device | :socket
         and stats.any(stat => stat.is_same_file(written)) {
       fail cli.invalid("repack", "--out is one of the inputs")
+    }
+  }
+
+  // A session can be appended to, but an empty file may be one that the shell's > has just emptied.
+  if io.stat("/dev/stdout") is some(printed) and printed.kind == :file {
+    if plan_and_policy.filter_map(stat_of).any(stat => stat.is_same_file(printed)) {
+      fail cli.invalid("repack", "standard output is the plan or the policy")
+    }
+
+    if printed.size == 0 and stats.any(stat => stat.is_same_file(printed)) {
+      fail cli.invalid("repack", "standard output is a session file that's empty, or was emptied")
     }
   }
 }
@@ -310,9 +323,9 @@ fn diff(files: SessionFiles, options: Diff) {
   }
 
   leave = parse_leave(options.leave)
-  var inputs = files + [options.plan]
-  if options.policy is some(file) { inputs.push(file) }
-  check_files(inputs, options.out?.path())
+  var plan_and_policy: List<cli.FileOrDash> = [options.plan]
+  if options.policy is some(file) { plan_and_policy.push(file) }
+  check_files(files, plan_and_policy, options.out?.path())
 
   (session, terms) = read_session(files)
   (wanted, withheld, report) = read_wanted(options, session)
