@@ -69,6 +69,26 @@ test "table reads a saved session, and says where one is damaged" with scenarios
   })
 }
 
+test "a session with ADD-PATH is refused, though an OPEN lists IPv4 twice" with scenarios {
+  entries = each("00010102 00010101", "00010101 00010102")
+  both_ways = samples.message(1, samples.hex("04 fbf4 005a 00000001 0c 020a 4508 {entries}"))
+  receiver = samples.message(1, samples.hex("04 fde7 005a 00000002 08 0206 4504 00010101"))
+  neither = samples.message(1, samples.hex("04 fde7 005a 00000002 00"))
+  route = "40010100 4002040201fbf4 4003040a000001"
+  expected = """
+    # 1 route; two-byte network numbers, messages of up to 4096 bytes
+    10.0.0.0/24 next-hop=10.0.0.1 path=64500 origin=igp
+
+    """
+  with_tool(() => {
+    with_ids = both_ways + receiver + update("", route, "00000001 180a0000")
+    expect run_command("table -", input: with_ids)
+      == refused("-: message 2, at byte 41: {sessions.Problem.path_ids.message}")
+    expect run_command("table -", input: both_ways + neither + update("", route, "180a0000"))
+      == CommandResult { stdout: expected }
+  })
+}
+
 const summary_line = "3 announced, 1 withdrawn, 1 unchanged: 3 messages, 126 bytes;"
   + " four-byte network numbers, messages of up to 4096 bytes\n"
 
