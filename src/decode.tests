@@ -43,6 +43,52 @@ test "a side that names families offers IPv4 unicast only if it names that one" 
   expect refusal(offer + reply("")) == expected and refusal(reply("") + offer) == expected
 }
 
+// Each is a capability's code and one entry of its value.
+const entries: List<(Text, Text)> = [
+  ("01", "00010001"),
+  ("01", "00020001"),
+  ("06", ""),
+  ("40", "0078"),
+  ("41", "0000fbf4"),
+  ("45", "00010100"),
+  ("45", "00010101"),
+  ("45", "00010102"),
+  ("45", "00010103"),
+  ("45", "00010107"),
+  ("45", "00010203"),
+  ("45", "00020103"),
+]
+
+// If `joins` is true, ADD-PATH entries that are side by side share a capability.
+fn offer_with(chosen: [(Text, Text)], joins: Bool) -> Offer {
+  var capabilities = List<(Text, Text)>()
+  for (code, value) in chosen {
+    if joins and code == "45" and edit capabilities.last() is some(last) and last.0 == code {
+      last.1.add(value)
+    } else {
+      capabilities.push((code, value))
+    }
+  }
+
+  bytes = capabilities.map(((code, value)) => "{code} {(value.size / 2).hex(2)} {value}")
+  :half_open(offer) = played(open(bytes.join(" "))).stage else panic("it's one OPEN")
+  offer
+}
+
+test "an OPEN offers all that any of its entries offers, in one capability or several" {
+  chosen = List.filled_by(3, _ => entries[each(0..entries.size)])
+  alone = chosen.map(entry => offer_with([entry], joins: false))
+  families = chosen.filter(entry => entry.0 == "01")
+  expect offer_with(chosen, joins: each(false, true)) == Offer {
+    router,
+    four_byte_numbers: alone.any(offer => offer.four_byte_numbers),
+    extended_messages: alone.any(offer => offer.extended_messages),
+    ipv4_routes: families.is_empty() or families.has(entries[0]),
+    sends_path_ids: alone.any(offer => offer.sends_path_ids),
+    receives_path_ids: alone.any(offer => offer.receives_path_ids),
+  }
+}
+
 test "capabilities may be in several parameters, in the short form or the wide one" {
   parameters = each("0c 0202 0600 0206 41040000fbf4", "ff ff 000e 020002 0600 020006 41040000fbf4")
   expect played(message(1, hex("04 fbf4 005a c0000201 {parameters}"))).stage

@@ -103,18 +103,20 @@ fn can_talk(sender: Side, receiver: Side) -> Bool {
   families = sender.capabilities.filter(each => each.code == 1)
   sender.router != receiver.router
     and (families.is_empty() or families.any(family => family.value is [0, 1, _, 1]))
-    and not (add_path_mode(sender) is 2 | 3 and add_path_mode(receiver) is 1 | 3)
+    and not (add_path_modes(sender).any(mode => mode is 2 | 3)
+      and add_path_modes(receiver).any(mode => mode is 1 | 3))
 }
 
-fn add_path_mode(of: Side) -> u8 {
-  var mode = u8(0)
+// An OPEN offers all that any of its entries offers.
+fn add_path_modes(of: Side) -> List<u8> {
+  var modes = List<u8>()
   for each in of.capabilities.filter(each => each.code == 69) {
     for entry in each.value.chunks(4) {
-      if entry is [0, 1, 1, offered] { mode = offered }
+      if entry is [0, 1, 1, offered] { modes.push(offered) }
     }
   }
 
-  mode
+  modes
 }
 
 // ## UPDATE
