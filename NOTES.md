@@ -1,5 +1,9 @@
 # Notes
 
+## Open question
+- Should an OPEN be refused if it has two four-byte capabilities with different numbers? For now the
+  last is its number, and a policy is checked against that one.
+
 ## Rules that must always hold
 1. A neighbor that replays the output ends up with exactly the planned table. With `--policy`, that's
    just the accepted routes, as rewritten. A block that `--leave` lists stays as the neighbor holds it,

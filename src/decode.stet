@@ -216,8 +216,8 @@ fn offer_of(router: Router, capabilities: [Capability]) -> Offer {
       decode.add_path_capability => while not value.is_at_end() {
         (family, subfamily, mode) = (value.be16(), value.u8(), value.u8())
         if family == ipv4_family and subfamily == unicast_subfamily {
-          offer.receives_path_ids = mode is 1 | 3
-          offer.sends_path_ids = mode is 2 | 3
+          if mode is 1 | 3 { offer.receives_path_ids = true }
+          if mode is 2 | 3 { offer.sends_path_ids = true }
         }
       }
       else => continue
