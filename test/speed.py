@@ -10,6 +10,14 @@ import subprocess
 
 RULE_COUNT = 1000
 
+# For each kind of condition, one that every planned route meets, and some that none does.
+CONDITIONS = {
+    "block": ("0.0.0.0/0:0-24", ["200.{high}.{low}.0/24", "0.0.0.0/0:25-32"]),
+    "community": ("1:*,11:*", ["64999:{at}", "64999:5", "6{at}:*"]),
+    "via": ("1", ["7000{at}"]),
+    "from": ("5", ["7000{at}", "local"]),
+}
+
 
 def write(name, lines):
     with open(name, "w") as file:
@@ -22,7 +30,7 @@ def block(at):
 
 def attributes(at):
     marks = ",".join(f"{10 * (at >> 16) + half}:{at & 65535}" for half in range(1, 11))
-    return f"next-hop=10.0.0.1 path=1,2,3,4,{5 + at % 1000} communities={marks}"
+    return f"next-hop=10.0.0.1 path=1,2,3,{6 + at % 1000},5 communities={marks}"
 
 
 def shared_plan(route_count):
@@ -30,6 +38,19 @@ def shared_plan(route_count):
     size = route_count // 1000
     for at in range(1000):
         yield f"{' '.join(map(block, range(at * size, (at + 1) * size)))} {attributes(at)}"
+
+
+def unshared_plan(route_count):
+    return (f"{block(at)} {attributes(at)}" for at in range(route_count))
+
+
+def every_form():
+    """Yields each condition that no route meets, alone and amid all the others, which do hold."""
+    for name, (_, misses) in CONDITIONS.items():
+        others = [f"{other}={met}" for other, (met, _) in CONDITIONS.items() if other != name]
+        for missed in misses:
+            yield f"{name}={missed}"
+            yield " ".join([others[0], f"{name}={missed}", *others[1:]])
 
 
 def timed(rules):
@@ -54,3 +75,5 @@ def check(plan, forms):
 
 write("session", ["open", "open"])
 check(shared_plan(1_000_000), ["community=64999:{at}", "via=7000{at}"])
+check(shared_plan(200_000), every_form())
+check(unshared_plan(50_000), every_form())
