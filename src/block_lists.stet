@@ -11,7 +11,7 @@ spec fn is_in_range(block: Block, range: BlockRange) -> Bool {
     and range.shortest <= block.length <= range.longest
 }
 
-fn entry_for(block: Block, outer: Length) -> (Block, Length) {
+pub fn entry_for(block: Block, outer: Length) -> (Block, Length) {
   (Block.containing(block.address, outer), block.length)
 }
 
@@ -25,7 +25,7 @@ proof fn in_range_is_entry(block: Block, range: BlockRange) {
 
 pub type BlockList {
   // A range has an entry for each length that it allows.
-  entries: Set<(Block, Length)>,
+  pub readonly entries: Set<(Block, Length)>,
 
   // The lengths of the entries' own blocks.
   outer_lengths: List<Length>,

@@ -527,6 +527,33 @@ test "a rule decides only if all its conditions hold" with scenarios {
   })
 }
 
+test "the first rule decides, though routes with the same attributes differ in it" with scenarios {
+  plan = """
+    10.0.0.0/8 10.1.0.0/16 10.2.0.0/16 192.0.2.0/24 next-hop=10.0.0.1 path=64501 communities=64500:7
+    198.51.100.0/24 next-hop=10.0.0.1 path=64502
+    """
+  policy = """
+    external 64500
+    reject block=10.1.0.0/16 community=64500:7
+    accept block=192.0.2.0/24,198.51.100.0/24 via=64501 then med=1
+    accept community=64500:7 then med=2
+    reject block=10.2.0.0/16
+    accept then med=3
+    """
+  listing = """
+    # message 1, 62 bytes
+    announce 10.0.0.0/8 10.2.0.0/16 next-hop=10.0.0.1 path=64500,64501 origin=igp med=2 communities=64500:7
+    # message 2, 61 bytes
+    announce 192.0.2.0/24 next-hop=10.0.0.1 path=64500,64501 origin=igp med=1 communities=64500:7
+    # message 3, 54 bytes
+    announce 198.51.100.0/24 next-hop=10.0.0.1 path=64500,64502 origin=igp med=3
+
+    """
+  with_tool(() => {
+    expect_sent(diff_with_policy("open\nopen", plan, policy), listing, "policy line 4: 2 accepted")
+  })
+}
+
 test "a condition that no route meets doesn't withdraw everything" with scenarios {
   session = "{no_routes_held}announce 192.0.2.0/24 next-hop=10.0.0.1 path=64500\n"
   plan = "192.0.2.0/24 next-hop=10.0.0.1 path=\n"

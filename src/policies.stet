@@ -4,6 +4,7 @@ import ./blocks { Block }
 import ./conditions { Condition }
 import ./rewrites { Actions, Neighbor, may_leave }
 import ./routes { Shared, Table }
+import ./rule_index { RuleIndex }
 
 pub type Policy { pub readonly neighbor: Neighbor, pub readonly rules: List<Rule> = [] }
   claim every rule in @rules { rule.suits(@neighbor) }
@@ -54,22 +55,25 @@ pub spec fn must_withhold(route: Attributes, neighbor: Neighbor) -> Bool {
   }
 }
 
-spec fn matches(rule: Rule, block: Block, route: Attributes) -> Bool {
-  every condition in rule.conditions { condition.holds(block, route) }
+pub fn Rule.matches(self, block: Block, route: Attributes) -> Bool {
+  claim result == every condition in @conditions { condition.holds(block, route) }
+
+  @conditions.all(condition => condition.holds(block, route))
 }
 
-fn Policy.decide(self, block: Block, route: Attributes) -> Decision {
+// `export` comes to the same decisions by an index of the rules.
+spec fn Policy.decide(self, block: Block, route: Attributes) -> Decision {
   claim (result is :withheld) == must_withhold(route, @neighbor)
   claim match result {
     :withheld => true
-    :unmatched => every rule in @rules { not matches(rule, block, route) }
+    :unmatched => every rule in @rules { not rule.matches(block, route) }
     :rule(at) => at < @rules.size
-      and matches(@rules[at], block, route)
-      and every earlier in 0..at { not matches(@rules[earlier], block, route) }
+      and @rules[at].matches(block, route)
+      and every earlier in 0..at { not @rules[earlier].matches(block, route) }
   }
 
   if is_withheld(route, @neighbor) { return :withheld }
-  first = @rules.find_where(rule => rule.conditions.all(condition => condition.holds(block, route)))
+  first = @rules.find_where(rule => rule.matches(block, route))
   if first is some(at) { :rule(at) } else { :unmatched }
 }
 
@@ -120,6 +124,7 @@ pub fn export(policy: Policy, plan: Table) -> Export {
     result.count(decision) == times_decided(policy, plan.entry_list(), decision)
   }
 
+  index = RuleIndex(policy.rules, plan)
   var table = Table(), withheld = List<Block>(), counts = Map<Decision, Int>()
 
   // Each rule rewrites a set of attributes once, so that its blocks still share one copy.
@@ -142,7 +147,14 @@ pub fn export(policy: Policy, plan: Table) -> Export {
         == times_decided(policy, plan.entry_list(), counted)
     }
 
-    decision = policy.decide(block, route.value)
+    decision: Decision = if is_withheld(route.value, policy.neighbor) {
+      :withheld
+    } else if index.first_match(block, route.value) is some(first) {
+      :rule(first)
+    } else {
+      :unmatched
+    }
+
     counts.increment(decision)
     if decision is :withheld { withheld.push(block) }
     :rule(at) = decision else continue

@@ -1,0 +1,136 @@
+// Finds the first rule that matches a route, without trying every rule. Each is filed under the
+// keys of one of its conditions, and is tried only for the routes that have one of those keys.
+import random
+import ./attributes { Attributes }
+import ./blocks { Block }
+import ./conditions { Key, Part, has_key }
+import ./policies { Rule }
+import ./routes { Shared, Table }
+
+pub type RuleIndex {
+  pub readonly rules: [Rule],
+
+  // The positions of the rules that are filed under each key, in order.
+  filed: Map<Key, List<Size>>,
+
+  // The first rule that's filed under a key from each part of a route.
+  earliest: Map<Part, Size>,
+}
+  claim every at, rule in @rules { can_be_found(@filed, at, rule) }
+  claim is_in_order(@filed, @earliest, @rules.size)
+
+// Each key's rules are in order, from its part's earliest up to `end`.
+spec fn is_in_order(filed: Map<Key, List<Size>>, earliest: Map<Part, Size>, end: Int) -> Bool {
+  (every _, first in earliest { first < end }) and every key, positions in filed {
+    positions.is_sorted()
+      and earliest.get(key.part()) is some(first)
+      and every at in positions { first <= at < end }
+  }
+}
+
+spec fn is_filed(filed: Map<Key, List<Size>>, key: Key, at: Size) -> Bool {
+  filed.get(key) is some(positions) and positions.has(at)
+}
+
+// Any route that the rule matches has a key that it's filed under.
+spec fn can_be_found(filed: Map<Key, List<Size>>, at: Size, rule: Rule) -> Bool {
+  every block: Block, route: Attributes {
+    if rule.matches(block, route) {
+      any key: Key { has_key(block, route, key) and is_filed(filed, key, at) }
+    }
+  }
+}
+
+// The plan only affects how fast the index is.
+pub fn RuleIndex.new(rules: [Rule], plan: Table) -> RuleIndex {
+  claim identical(result.rules, rules)
+
+  sample = sample_of(plan)
+
+  // A rule with more keys than this is quicker to try on every route than to file.
+  max_keys = max(plan.size / 20, 100)
+  var filed = Map<Key, List<Size>>(), earliest = Map<Part, Size>()
+  for at, rule in rules {
+    invariant every done in 0..at { can_be_found(filed, done, rules[done]) }
+    invariant is_in_order(filed, earliest, at)
+
+    keys = keys_for(rule, sample, max_keys)
+    spec before = filed
+    for count, key in keys {
+      invariant every each: Key, done: Size {
+        if is_filed(before, each, done) { is_filed(filed, each, done) }
+      }
+
+      invariant every each in keys[..count] { is_filed(filed, each, at) }
+      invariant is_in_order(filed, earliest, at + 1)
+
+      filed.get_or_insert(key, []).push(at)
+      if not earliest.has(key.part()) { earliest[key.part()] = at }
+    }
+  }
+
+  RuleIndex { rules, filed, earliest }
+}
+
+// It's drawn at random, since routes at even steps may all be alike.
+fn sample_of(plan: Table) -> List<(Block, Shared)> {
+  if plan.is_empty() { return [] }
+  var rng = random.new(0)
+  List.filled_by(100, _ => {
+    at = rng.below(plan.size)
+    (plan.key_at(at), plan.value_at(at))
+  })
+}
+
+// Any of a rule's conditions would do, but the one that fewest routes meet saves the most tries.
+fn keys_for(rule: Rule, sample: [(Block, Shared)], max_keys: Int) -> List<Key> {
+  claim every block: Block, route: Attributes {
+    if rule.matches(block, route) {
+      any key in result { has_key(block, route, key) }
+    }
+  }
+
+  rarest = rule.conditions.min_by(condition => {
+    sample.count(((block, route)) => condition.holds(block, route.value))
+  }) else return [:any_route]
+
+  keys = rarest.keys()
+  if keys.size <= max_keys { keys } else { [:any_route] }
+}
+
+pub fn RuleIndex.first_match(self, block: Block, route: Attributes) -> Size? {
+  claim if result is some(at) { at < @rules.size and @rules[at].matches(block, route) }
+  claim every earlier in 0..(result else @rules.size) { not @rules[earlier].matches(block, route) }
+
+  var first = @rules.size
+  for part, earliest in @earliest {
+    invariant first == @rules.size or (first < @rules.size and @rules[first].matches(block, route))
+    invariant every key: Key {
+      if @earliest.has(key.part()) and not _rest.has(key.part()) and has_key(block, route, key) {
+        @none_before(first, key, block, route)
+      }
+    }
+
+    if earliest >= first { continue }
+    keys = part.keys(block, route)
+    spec before = first
+    for count, key in keys {
+      invariant first <= before
+      invariant first == @rules.size
+        or (first < @rules.size and @rules[first].matches(block, route))
+      invariant every done in keys[..count] { @none_before(first, done, block, route) }
+
+      positions = @filed.get(key) else continue
+      stop = positions.first_where(at => at >= first or @rules[at].matches(block, route))
+      if stop is some(at) { first = min(first, at) }
+    }
+  }
+
+  if first < @rules.size { first } else { none }
+}
+
+spec fn RuleIndex.none_before(self, end: Int, key: Key, block: Block, route: Attributes) -> Bool {
+  every at in 0..min(end, @rules.size) {
+    if is_filed(@filed, key, at) { not @rules[at].matches(block, route) }
+  }
+}
