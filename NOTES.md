@@ -43,6 +43,8 @@
 - If one UPDATE both withdraws and announces a block, it's announced.
 - A NOTIFICATION empties the table, and two new OPENs may follow. A session that's left closed is
   refused, and so is one whose two OPENs come from the same router.
+- A NOTIFICATION empties the table even if both sides offered graceful restart.
+- An empty session file is accepted with no warning, unless it's standard output.
 - A made-up session's lines have no size limit, and may have four-byte numbers whatever was offered,
   as if they had come in AS4_PATH.
 - A plan is refused if it lists a block twice or with bits set past its length, or if a changed route
@@ -61,6 +63,8 @@
   That includes a plan whose routes are all withheld, which needs `--allow-empty-plan`.
 - A policy may have no rules, and then every route is rejected. One with no `internal` or `external N`
   line is refused, even with `--allow-empty-plan`.
+- `external N` puts N before a path that already begins with it, as one that `table` printed may.
+- `internal` doesn't insist that a route has a `local-pref`.
 - A policy's list may repeat an item or have items that overlap. `prepend` keeps its order and repeats.
 - An action such as `next-hop=0.0.0.0` or `prepend=0` isn't a mistake in the policy. It's refused when
   a new or changed route would be sent with it.

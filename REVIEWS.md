@@ -1,5 +1,8 @@
 # Reviews
 
+Of the bugs below, only the first review's harmless 2 and 3 remain. Its questions 1 to 3 are now rules
+in README.md, and the owner has settled all the other questions as built.
+
 ## 2027-01-07, of 3ee8734
 No wrong message came from whole, sound inputs. One slowness was found, and two harmless departures
 from NOTES.md. Below, `repack` is the built program, and session.txt, plan.txt and policy.txt are
