@@ -1,9 +1,5 @@
 # Notes
 
-## Open question
-- Should an OPEN be refused if it has two four-byte capabilities with different numbers? For now the
-  last is its number, and a policy is checked against that one.
-
 ## Rules that must always hold
 1. A neighbor that replays the output ends up with exactly the planned table. With `--policy`, that's
    just the accepted routes, as rewritten. A block that `--leave` lists stays as the neighbor holds it,
@@ -40,10 +36,10 @@
 - A missing MED differs from a MED of 0. An attribute in `others` is compared by its flags and bytes.
 - A malformed message refuses the whole session, where a router might only drop the route (RFC 7606).
 - An OPEN isn't refused for its hold time, or for a network number or an identifier of 0.
+- If an OPEN has two four-byte capabilities, the last gives its number.
 - If one UPDATE both withdraws and announces a block, it's announced.
-- A NOTIFICATION empties the table, and two new OPENs may follow. A session that's left closed is
-  refused, and so is one whose two OPENs come from the same router.
-- A NOTIFICATION empties the table even if both sides offered graceful restart.
+- A NOTIFICATION empties the table, even under graceful restart, and two new OPENs may follow. A
+  session that's left closed is refused, and so is one whose two OPENs come from the same router.
 - An empty session file is accepted with no warning, unless it's standard output.
 - A made-up session's lines have no size limit, and may have four-byte numbers whatever was offered,
   as if they had come in AS4_PATH.
@@ -51,10 +47,12 @@
   can't be sent: it doesn't fit in a message, or AS4_PATH would lose its confederation hops.
 - A comment with a control character other than a tab, or with U+2028 or U+2029, is refused. It may be
   hiding lines that end some other way, such as with a bare CR, or that were overwritten with zeros.
+  But a comment may end with form feeds or CRs, since those hide nothing.
 - Damage that leaves a valid input can't be noticed, such as a changed digit, a saved file that's cut
   between two messages, or text that's cut after a word or inside a number.
 - The output has only UPDATEs, with no OPEN and no end-of-table marker. It's empty if nothing changed.
-- Standard input or a pipe can be only one of the inputs, by whatever names.
+- Only one input can be `-`, and a pipe can be only one of the inputs, by whatever names. Standard
+  input can be two inputs if it's a regular file, as with `- /dev/stdin`.
 - `--out` is replaced whole or not at all, and can't be a file that's an input, even by a link or
   through standard input.
 - A file that another program pipes in or out can't be recognized as `--out` or as standard output.
