@@ -154,7 +154,8 @@ test "a refusal leaves the output as it was" with scenarios {
 
 test "a named input is never overwritten, and standard input isn't read twice" with scenarios {
   with_tool(() => {
-    expect run_command("diff session --plan plan -o ./plan").exit_code == 2
+    expect run_command("diff session --plan plan -o ./plan")
+      == CommandResult { exit_code: 2, stderr: "repack: --out is one of the inputs (see --help)\n" }
     expect run_command("diff session --plan plan -o session").exit_code == 2
     expect run_command("diff - --plan -", input: session_text).exit_code == 2
     expect read_file("plan") == plan_text and read_file("session") == session_text
@@ -1066,5 +1067,118 @@ test "--leave and switches may be repeated, and every session file counts" with 
     write_file("plan", "192.0.2.0/24 next-hop=10.0.0.1 path=64500 med=5\n")
     listed = run_command("diff session later empty --plan plan {options}")
     expect_sent(listed, listing, "1 announced, 1 withdrawn, 2 unchanged")
+  })
+}
+
+test "table shows only what follows the last NOTIFICATION, in one form and order" with scenarios {
+  first = """
+    open four-byte-as
+    open four-byte-as
+    announce 172.16.0.0/12 next-hop=10.0.0.1 path=64500
+    notification
+    open extended-messages four-byte-as
+    """
+  second = """
+    open extended-messages
+    announce 10.0.0.0/16 9.0.0.0/8 10.0.0.0/8 192.0.2.0/24 path=64500,\{64502,64501} communities=2:1,1:2,2:1 next-hop=10.0.0.1
+    withdraw 192.0.2.0/24 198.51.100.0/24
+    announce 10.0.0.0/8 next-hop=10.0.0.2 path= origin=egp
+    """
+  expected = """
+    # 3 routes; two-byte network numbers, messages of up to 65535 bytes
+    9.0.0.0/8 next-hop=10.0.0.1 path=64500,\{64501,64502} origin=igp communities=1:2,2:1
+    10.0.0.0/8 next-hop=10.0.0.2 path= origin=egp
+    10.0.0.0/16 next-hop=10.0.0.1 path=64500,\{64501,64502} origin=igp communities=1:2,2:1
+
+    """
+  with_tool(() => {
+    write_file("first", first)
+    expect run_command("table first -", input: second) == CommandResult { stdout: expected }
+  })
+}
+
+test "table refuses a session that a NOTIFICATION has left closed" with scenarios {
+  session = "{no_routes_held}announce 10.0.0.0/8 next-hop=10.0.0.1 path=64500\nnotification\n"
+  with_tool(() => {
+    expect run_command("table -", input: session)
+      == refused("a NOTIFICATION ended the session, so the neighbor has dropped its routes")
+  })
+}
+
+test "--as4-path sends a four-byte number on a session that stays two-byte" with scenarios {
+  route = "192.0.2.0/24 next-hop=10.0.0.1 path=64500,4200000001"
+  with_tool(() => {
+    write_file("session", "open four-byte-as\nopen\n")
+    listed = run_command("diff session --plan - --as4-path", input: route)
+    expect_sent(listed, "# message 1, 60 bytes\nannounce {route} origin=igp\n", "two-byte")
+  })
+}
+
+test "a route that's only spelled differently is unchanged, but a MED of 0 is a change"
+    with scenarios {
+  session = no_routes_held
+    + "announce 192.0.2.0/24 next-hop=10.0.0.1 path=64500,\{1,2} communities=1:2,2:1\n"
+    + "announce 198.51.100.0/24 next-hop=10.0.0.1 path=64500\n"
+  plan = "192.0.2.0/24 communities=2:1,1:2,2:1 origin=igp path=64500,\{2,1,2} next-hop=10.0.0.1"
+    + "  # The same\r\n"
+    + "198.51.100.0/24 next-hop=10.0.0.1 path=64500 med=0  # Changed\u{c}\n"
+  listing = """
+    # message 1, 54 bytes
+    announce 198.51.100.0/24 next-hop=10.0.0.1 path=64500 origin=igp med=0
+
+    """
+  with_tool(() => {
+    write_file("session", session)
+    listed = run_command("diff session --plan -", input: plan)
+    expect_sent(listed, listing, "1 announced, 0 withdrawn, 1 unchanged")
+  })
+}
+
+test "an attribute's repeat is reported before its value is read" with scenarios {
+  with_tool(() => {
+    write_file("plan", "# A plan\n\n192.0.2.0/24 next-hop=10.0.0.1 path=64500 med=5 med=bad\n")
+    expect run_command("diff session --plan plan") == refused("plan: line 3: `med` is given twice")
+  })
+}
+
+test "a plan begun with table gets our number twice under an external policy" with scenarios {
+  session = "{no_routes_held}announce 192.0.2.0/24 next-hop=10.0.0.1 path=64500\n"
+  listing = """
+    # message 1, 51 bytes
+    announce 192.0.2.0/24 next-hop=10.0.0.1 path=64500,64500 origin=igp
+
+    """
+  with_tool(() => {
+    plan = run_command("table -", input: session).stdout
+    expect_sent(diff_with_policy(session, plan, "external 64500\naccept\n"), listing, "1 announced")
+  })
+}
+
+test "the first rule decides, whichever kind of condition each has" with scenarios {
+  plan = """
+    1.1.0.0/16 next-hop=10.0.0.1 path=64501
+    5.1.0.0/16 6.0.0.0/8 next-hop=10.0.0.1 path= communities=64500:7
+    7.0.0.0/8 next-hop=10.0.0.1 path=
+    8.0.0.0/8 next-hop=10.0.0.1 path=64502,\{64503}
+    """
+  policy = """
+    internal
+    accept via=64501 then med=1
+    reject block=1.0.0.0/8:8-32,2.0.0.0/8:8-32,3.0.0.0/8:8-32,4.0.0.0/8:8-32,5.0.0.0/8:8-32
+    accept community=64500:* then med=2
+    accept from=local,64502,64503 then med=3
+    """
+  listing = """
+    # message 1, 53 bytes
+    announce 1.1.0.0/16 next-hop=10.0.0.1 path=64501 origin=igp med=1
+    # message 2, 53 bytes
+    announce 6.0.0.0/8 next-hop=10.0.0.1 path= origin=igp med=2 communities=64500:7
+    # message 3, 46 bytes
+    announce 7.0.0.0/8 next-hop=10.0.0.1 path= origin=igp med=3
+
+    """
+  with_tool(() => {
+    listed = diff_with_policy(no_routes_held, plan, policy)
+    expect_sent(listed, listing, "policy: 1 unmatched, 0 withheld")
   })
 }
