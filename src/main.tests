@@ -2,6 +2,11 @@
 import server/scenarios { CommandResult, read_file, read_file_bytes, run_command, write_file }
 import ./samples { open, open_from, reply, update }
 
+const no_routes_held = "open four-byte-as\nopen four-byte-as\n"
+
+const three_routes = no_routes_held
+  + "announce 192.0.2.0/24 198.51.100.0/24 203.0.113.0/24 next-hop=10.0.0.1 path=64500"
+
 const session_text = """
   open four-byte-as
   open four-byte-as extended-messages
@@ -25,6 +30,34 @@ fn with_tool(scene: fn()) {
 
 fn refused(reason: Str) -> CommandResult {
   CommandResult { exit_code: 1, stderr: "repack: {reason}\n" }
+}
+
+// Expects a run to list just these messages, and to have `said` somewhere in its standard error.
+fn expect_sent(result: CommandResult, listing: Str, said: Str = "") {
+  expect result.exit_code == 0 and result.stdout == listing
+  expect result.stderr.contains(said)
+}
+
+// Lists the messages. It also saves them, with any policy piped in, and expects the same verdict.
+// Then it replays them, and expects a second run to send nothing.
+fn run_diff(session: [u8], plan: Str, policy: Str? = none, options: Str = "") -> CommandResult {
+  write_file("session", session)
+  write_file("plan", plan)
+  write_file("out", "old")
+  if policy is some(text) { write_file("policy", text) }
+  (by_name, by_pipe) = if policy is none { ("", "") } else { ("--policy policy", "--policy -") }
+
+  listed = run_command("diff session --plan plan {by_name} {options}")
+  saved = run_command("diff session --plan plan {by_pipe} {options} -o out", input: policy else "")
+  stderr = listed.stderr.replace("repack: policy:", "repack: -:")
+  expect saved == CommandResult { exit_code: listed.exit_code, stderr }
+  if listed.exit_code == 0 {
+    expect_sent(run_command("diff session out --plan plan {by_name} {options}"), "")
+  } else {
+    expect listed.stdout == "" and read_file("out") == "old"
+  }
+
+  listed
 }
 
 test "table replays a session's files in order" with scenarios {
@@ -169,12 +202,6 @@ test "whatever fails, the output is the old file or the whole new one" with scen
   })
 }
 
-const three_routes = """
-  open four-byte-as
-  open four-byte-as
-  announce 192.0.2.0/24 198.51.100.0/24 203.0.113.0/24 next-hop=10.0.0.1 path=64500
-  """
-
 test "a withdrawal gets a message of its own, though an announcement has room" with scenarios {
   halves = "203.0.113.0/25 203.0.113.128/25 next-hop=10.0.0.2 path=64500,4200000001 origin=igp"
     + " communities=64500:7"
@@ -194,8 +221,7 @@ test "a withdrawal gets a message of its own, though an announcement has room" w
     """
   with_tool(() => {
     write_file("session", three_routes)
-    listed = run_command("diff session --plan -", input: plan)
-    expect listed.exit_code == 0 and listed.stdout == listing
+    expect_sent(run_command("diff session --plan -", input: plan), listing)
   })
 }
 
@@ -265,7 +291,7 @@ test "a plan with no routes is used just when that's asked for" (lines: List<Fil
         }
 
         allowed = run_command("diff session --plan {name} --allow-empty-plan", input: plan)
-        expect allowed.exit_code == 0 and allowed.stdout == listing
+        expect_sent(allowed, listing)
       }
     }
 
@@ -283,23 +309,22 @@ test "--allow-empty-plan changes nothing for any other plan" with scenarios {
 }
 
 test "a new or changed route that a router would reject is refused" with scenarios {
-  no_routes = "open four-byte-as\nopen four-byte-as"
   bad_route = "192.0.2.0/24 next-hop=0.0.0.0 path=64500 origin=igp"
   good = "next-hop=10.0.0.1 path=64500"
   (session, plan, block, attribute): (Text, Text, Str, Str) = each(
-    (no_routes, "192.0.2.0/24 next-hop=0.0.0.0 path=1", "192.0.2.0/24", "next-hop"),
-    ("{no_routes}\nannounce {bad_route}", "{bad_route} med=5", "192.0.2.0/24", "next-hop"),
+    (no_routes_held, "192.0.2.0/24 next-hop=0.0.0.0 path=1", "192.0.2.0/24", "next-hop"),
+    ("{no_routes_held}announce {bad_route}", "{bad_route} med=5", "192.0.2.0/24", "next-hop"),
     (
       three_routes,
       "192.0.2.0/24 {good}\n198.51.100.0/24 {good},\{0,64501}\n203.0.113.0/24 {good}",
       "198.51.100.0/24",
       "path",
     ),
-    (no_routes, "192.0.2.0/24 {good} aggregator=0:10.0.0.1", "192.0.2.0/24", "aggregator"),
-    (no_routes, "192.0.2.0/24 {good} others=9:c0:aa", "192.0.2.0/24", "others"),
+    (no_routes_held, "192.0.2.0/24 {good} aggregator=0:10.0.0.1", "192.0.2.0/24", "aggregator"),
+    (no_routes_held, "192.0.2.0/24 {good} others=9:c0:aa", "192.0.2.0/24", "others"),
     // Of two blocks with the same attributes, only the new one is at fault.
     (
-      "{no_routes}\nannounce {bad_route}",
+      "{no_routes_held}announce {bad_route}",
       "203.0.113.0/24 {bad_route}",
       "203.0.113.0/24",
       "next-hop",
@@ -329,14 +354,11 @@ test "a route that a router would reject may be held, printed, kept and withdraw
 
     """
   with_tool(() => {
-    write_file(
-      "session",
-      "open four-byte-as\nopen four-byte-as\nannounce 192.0.2.0/24 198.51.100.0/24 {bad}",
-    )
+    write_file("session", "{no_routes_held}announce 192.0.2.0/24 198.51.100.0/24 {bad}")
     expect run_command("table session").stdout
       .ends_with("192.0.2.0/24 {bad}\n198.51.100.0/24 {bad}\n")
     listed = run_command("diff session --plan -", input: "192.0.2.0/24 {bad}\n{added}")
-    expect listed.exit_code == 0 and listed.stdout == listing
+    expect_sent(listed, listing)
   })
 }
 
@@ -352,34 +374,12 @@ test "odd values that aren't ruled out are announced" with scenarios {
 
     """
   with_tool(() => {
-    write_file("session", "open four-byte-as\nopen four-byte-as")
-    listed = run_command("diff session --plan -", input: "{first}\n{second}")
-    expect listed.exit_code == 0 and listed.stdout == listing
+    write_file("session", no_routes_held)
+    expect_sent(run_command("diff session --plan -", input: "{first}\n{second}"), listing)
   })
 }
 
 // ## With a policy
-
-const no_routes_held = "open four-byte-as\nopen four-byte-as\n"
-
-// Lists the messages. It also saves and replays them, and expects a second run to send nothing.
-fn diff_with_policy(session: [u8], plan: Str, policy: Str, options: Str = "") -> CommandResult {
-  write_file("session", session)
-  write_file("plan", plan)
-  write_file("policy", policy)
-  write_file("out", "old")
-  listed = run_command("diff session --plan plan --policy policy {options}")
-  saved = run_command("diff session --plan plan --policy - -o out {options}", input: policy)
-  expect saved.exit_code == listed.exit_code and saved.stdout == ""
-  if listed.exit_code == 0 {
-    again = run_command("diff session out --plan plan --policy policy {options}")
-    expect saved.stderr == listed.stderr and again.exit_code == 0 and again.stdout == ""
-  } else {
-    expect listed.stdout == "" and read_file("out") == "old"
-  }
-
-  listed
-}
 
 test "a withheld route is withdrawn, and the report comes before the summary" with scenarios {
   many = List.filled_by(1500, i => "9.{i / 256}.{i % 256}.0/24").join(" ")
@@ -396,11 +396,10 @@ test "a withheld route is withdrawn, and the report comes before the summary" wi
 
     """
   with_tool(() => {
-    expect diff_with_policy(session, plan, "# Ours\ninternal\r\n\naccept  # All\nreject")
-      == CommandResult {
-        stdout: "# message 1, 31 bytes\nwithdraw 198.51.100.0/24 203.0.113.0/24\n",
-        stderr: report,
-      }
+    expect run_diff(session, plan, "# Ours\ninternal\r\n\naccept  # All\nreject") == CommandResult {
+      stdout: "# message 1, 31 bytes\nwithdraw 198.51.100.0/24 203.0.113.0/24\n",
+      stderr: report,
+    }
   })
 }
 
@@ -413,13 +412,13 @@ test "a policy that leaves no routes is used just when that's asked for" with sc
   (plan, policy) = ("192.0.2.0/24 next-hop=10.0.0.1 path=64500 {words}", "internal\n{rules}")
   with_tool(() => {
     for session in [three_routes, no_routes_held] {
-      expect diff_with_policy(session, plan, policy)
+      expect run_diff(session, plan, policy)
         == refused("policy: it accepts no routes; see --allow-empty-plan")
     }
 
-    expect diff_with_policy(three_routes, "", policy)
+    expect run_diff(three_routes, "", policy)
       == refused("plan: it has no routes; see --allow-empty-plan")
-    allowed = diff_with_policy(three_routes, plan, policy, "--allow-empty-plan")
+    allowed = run_diff(three_routes, plan, policy, "--allow-empty-plan")
     expect allowed.stdout.ends_with("withdraw 192.0.2.0/24 198.51.100.0/24 203.0.113.0/24\n")
     expect allowed.stderr.starts_with(report)
   })
@@ -434,7 +433,7 @@ test "a damaged policy or plan is refused, though no route would be sent" with s
     ("10.0.0.0/8 path=1", "internal\nreject", "plan: line 1: `next-hop` is missing"),
   )
   with_tool(() => {
-    expect diff_with_policy(three_routes, plan, policy, "--allow-empty-plan") == refused(reason)
+    expect run_diff(three_routes, plan, policy, "--allow-empty-plan") == refused(reason)
   })
 }
 
@@ -460,7 +459,7 @@ test "no-export withholds a route only from an external neighbor" with scenarios
   (neighbor, expected): (Str, List<Str>) =
     each(("internal", ["1.0.0.0/8", "3.0.0.0/8", "4.0.0.0/8"]), ("external 1", ["4.0.0.0/8"]))
   with_tool(() => {
-    listed = diff_with_policy(no_routes_held, plan, "{neighbor}\naccept")
+    listed = run_diff(no_routes_held, plan, "{neighbor}\naccept")
     expect listed.stdout.words().filter(word => word.ends_with("/8")) == expected
   })
 }
@@ -469,9 +468,9 @@ test "our own number is held to the session's width" with scenarios {
   (session, plan) = ("open four-byte-as\nopen\n", "192.0.2.0/24 next-hop=10.0.0.1 path=\n")
   policy = "external 4200000001\naccept\n"
   with_tool(() => {
-    expect diff_with_policy(session, plan, policy)
+    expect run_diff(session, plan, policy)
       == refused("can't announce 192.0.2.0/24: {repack.Obstacle.wide_number.message}")
-    expect diff_with_policy(session, plan, policy, "--as4-path").stdout
+    expect run_diff(session, plan, policy, "--as4-path").stdout
       .ends_with("announce 192.0.2.0/24 next-hop=10.0.0.1 path=4200000001 origin=igp\n")
   })
 }
@@ -482,10 +481,10 @@ test "a route's size is judged as it would be sent" with scenarios {
   over = "10.0.0.0/16 next-hop=1.1.1.1 path= others=99:80:{"00".repeat(4053)}"
   too_large = refused("can't announce 10.0.0.0/16: {repack.Obstacle.too_large.message}")
   with_tool(() => {
-    expect diff_with_policy(no_routes_held, full, "internal\naccept").exit_code == 0
-    expect diff_with_policy(no_routes_held, full, "external 1\naccept") == too_large
-    expect diff_with_policy(no_routes_held, over, "internal\naccept") == too_large
-    expect diff_with_policy(no_routes_held, over, "external 1\naccept").exit_code == 0
+    expect run_diff(no_routes_held, full, "internal\naccept").exit_code == 0
+    expect run_diff(no_routes_held, full, "external 1\naccept") == too_large
+    expect run_diff(no_routes_held, over, "internal\naccept") == too_large
+    expect run_diff(no_routes_held, over, "external 1\naccept").exit_code == 0
   })
 }
 
@@ -505,8 +504,8 @@ test "a range has just the blocks within it at its lengths, and the first rule d
 
     """
   with_tool(() => {
-    listed = diff_with_policy(no_routes_held, plan, policy)
-    expect listed.exit_code == 0 and listed.stdout == listing
+    listed = run_diff(no_routes_held, plan, policy)
+    expect_sent(listed, listing)
     expect listed.stderr.starts_with(
       "policy line 2: 3 accepted\npolicy line 4: 0 rejected\npolicy: 6 unmatched, 0 withheld\n"
     )
@@ -522,7 +521,7 @@ test "a rule decides only if all its conditions hold" with scenarios {
     """
   policy = "external 9\naccept from=6 via=5 community=64500:* block=1.0.0.0/8:8-32"
   with_tool(() => {
-    listed = diff_with_policy(no_routes_held, plan, policy)
+    listed = run_diff(no_routes_held, plan, policy)
     expect listed.stdout.words().filter(word => word.contains("/")) == ["1.0.0.0/8"]
     expect listed.stderr.starts_with("policy line 2: 1 accepted\npolicy: 4 unmatched, 0 withheld\n")
   })
@@ -551,7 +550,7 @@ test "the first rule decides, though routes with the same attributes differ in i
 
     """
   with_tool(() => {
-    expect_sent(diff_with_policy("open\nopen", plan, policy), listing, "policy line 4: 2 accepted")
+    expect_sent(run_diff("open\nopen", plan, policy), listing, "policy line 4: 2 accepted")
   })
 }
 
@@ -559,7 +558,7 @@ test "a condition that no route meets doesn't withdraw everything" with scenario
   session = "{no_routes_held}announce 192.0.2.0/24 next-hop=10.0.0.1 path=64500\n"
   plan = "192.0.2.0/24 next-hop=10.0.0.1 path=\n"
   with_tool(() => {
-    expect diff_with_policy(session, plan, "external 64500\naccept community=64500:1\n")
+    expect run_diff(session, plan, "external 64500\naccept community=64500:1\n")
       == refused("policy: it accepts no routes; see --allow-empty-plan")
   })
 }
@@ -587,8 +586,8 @@ test "routes that come out alike are grouped" with scenarios {
 
     """
   with_tool(() => {
-    listed = diff_with_policy(no_routes_held, plan, policy)
-    expect listed.exit_code == 0 and listed.stdout == listing
+    listed = run_diff(no_routes_held, plan, policy)
+    expect_sent(listed, listing)
     expect listed.stderr.starts_with(
       "policy line 3: 1 rejected\npolicy line 4: 2 accepted\npolicy line 5: 1 accepted\n"
     )
@@ -596,9 +595,7 @@ test "routes that come out alike are grouped" with scenarios {
 }
 
 test "no action frees a withheld route, but one may add no-export" with scenarios {
-  session = """
-    open four-byte-as
-    open four-byte-as
+  session = no_routes_held + """
     announce 192.0.2.0/24 next-hop=10.0.0.1 path=64500 communities=65535:65281
     announce 198.51.100.0/24 next-hop=10.0.0.1 path=64500 communities=65535:65281
     announce 203.0.113.0/24 next-hop=10.0.0.1 path=64500
@@ -619,8 +616,8 @@ test "no action frees a withheld route, but one may add no-export" with scenario
 
     """
   with_tool(() => {
-    listed = diff_with_policy(session, plan, policy)
-    expect listed.exit_code == 0 and listed.stdout == listing
+    listed = run_diff(session, plan, policy)
+    expect_sent(listed, listing)
     expect listed.stderr.starts_with("policy line 2: 1 accepted\npolicy: 0 unmatched, 3 withheld\n")
   })
 }
@@ -644,8 +641,8 @@ test "an internal neighbor is told all that no action changes" with scenarios {
 
     """
   with_tool(() => {
-    listed = diff_with_policy(no_routes_held, plan, policy)
-    expect listed.exit_code == 0 and listed.stdout == listing
+    listed = run_diff(no_routes_held, plan, policy)
+    expect_sent(listed, listing)
     expect listed.stderr.starts_with(
       "policy line 2: 1 accepted\npolicy line 3: 1 accepted\npolicy: 0 unmatched, 1 withheld\n"
     )
@@ -671,10 +668,7 @@ test "values and widths that aren't sent aren't judged" with scenarios {
     announce 192.0.2.0/24 next-hop=192.0.2.1 path=64500,64501 origin=igp atomic-aggregate aggregator=64501:10.0.0.9 extended-communities=0002fbf400000001 others=200:c0:bb
 
     """
-  with_tool(() => {
-    listed = diff_with_policy(session, plan, policy)
-    expect listed.exit_code == 0 and listed.stdout == listing
-  })
+  with_tool(() => { expect_sent(run_diff(session, plan, policy), listing) })
 }
 
 test "a value that an action sets is judged just if it would be sent" with scenarios {
@@ -685,20 +679,18 @@ test "a value that an action sets is judged just if it would be sent" with scena
   )
   (session, plan) = ("open\nopen", "192.0.2.0/24 next-hop=10.0.0.1 path=")
   with_tool(() => {
-    expect diff_with_policy(session, plan, "external 1\naccept then {action}")
+    expect run_diff(session, plan, "external 1\naccept then {action}")
       == refused("can't announce 192.0.2.0/24: {obstacle.message}")
-    expect diff_with_policy(session, plan, "external 1\naccept\naccept then {action}").exit_code
-      == 0
+    expect run_diff(session, plan, "external 1\naccept\naccept then {action}").exit_code == 0
   })
 }
 
 test "a mistake is refused even in a rule that matches nothing" with scenarios {
   policy = "external 64500\naccept\naccept via=64999 then local-pref=50\n"
   with_tool(() => {
-    expect diff_with_policy(no_routes_held, "192.0.2.0/24 next-hop=10.0.0.1 path=\n", policy)
-      == refused(
-        "policy: line 3: `local-pref` is only for `internal`, and `prepend` for `external`"
-      )
+    expect run_diff(no_routes_held, "192.0.2.0/24 next-hop=10.0.0.1 path=\n", policy) == refused(
+      "policy: line 3: `local-pref` is only for `internal`, and `prepend` for `external`"
+    )
   })
 }
 
@@ -712,11 +704,11 @@ fn opens(first: Int, second: Int) -> List<u8> {
 const one_route = "10.0.0.0/8 next-hop=10.0.0.1 path=64501"
 
 fn expect_suits(session: [u8], neighbor: Str) {
-  expect diff_with_policy(session, one_route, "{neighbor}\naccept").exit_code == 0
+  expect run_diff(session, one_route, "{neighbor}\naccept").exit_code == 0
 }
 
 fn expect_contradicts(session: [u8], neighbor: Str, numbers: Str) {
-  expect diff_with_policy(session, one_route, "{neighbor}\naccept")
+  expect run_diff(session, one_route, "{neighbor}\naccept")
     == refused("policy: its first line doesn't suit the session, whose OPENs are from {numbers}")
 }
 
@@ -783,40 +775,14 @@ test "an internal policy tells a no-export route only to an internal neighbor" w
 
     """
   with_tool(() => {
-    expect_sent(diff_with_policy(no_routes_held, plan, "internal\naccept"), listing, "1 announced")
-    expect diff_with_policy(opens(64500, 64999), plan, "internal\naccept").exit_code == 1
+    expect_sent(run_diff(no_routes_held, plan, "internal\naccept"), listing, "1 announced")
+    expect run_diff(opens(64500, 64999), plan, "internal\naccept").exit_code == 1
   })
 }
 
 // ## With --leave
 
-// Lists the messages. It also saves and replays them, and expects a second run to send nothing.
-fn diff_leaving(session: Str, plan: Str, list: Str, options: Str = "") -> CommandResult {
-  write_file("session", session)
-  write_file("plan", plan)
-  write_file("out", "old")
-  rest = "--plan plan --leave={list} {options}"
-  listed = run_command("diff session {rest}")
-  saved = run_command("diff session {rest} -o out")
-  expect saved == CommandResult { ..listed, stdout: "" }
-  if listed.exit_code == 0 {
-    again = run_command("diff session out {rest}")
-    expect again.exit_code == 0 and again.stdout == ""
-  } else {
-    expect listed.stdout == "" and read_file("out") == "old"
-  }
-
-  listed
-}
-
-fn expect_sent(result: CommandResult, listing: Str, counts: Str) {
-  expect result.exit_code == 0 and result.stdout == listing
-  expect result.stderr.contains(counts)
-}
-
-const filtered_session = """
-  open four-byte-as
-  open four-byte-as
+const filtered_session = no_routes_held + """
   announce 192.0.2.0/24 198.51.100.0/24 next-hop=10.0.0.1 path=64500
   announce 192.0.2.7/32 203.0.113.9/32 next-hop=192.0.2.66 path=64500 communities=65535:666
   """
@@ -831,7 +797,7 @@ test "a left route stays though the plan omits it" with scenarios {
 
     """
   with_tool(() => {
-    listed = diff_leaving(filtered_session, plan, "0.0.0.0/0:32-32")
+    listed = run_diff(filtered_session, plan, options: "--leave=0.0.0.0/0:32-32")
     expect_sent(listed, listing, "1 announced, 1 withdrawn, 2 unchanged")
   })
 }
@@ -848,7 +814,7 @@ test "a left route stays though the plan changes it, but those inside it don't" 
 
     """
   with_tool(() => {
-    listed = diff_leaving(session, plan, "10.0.0.0/8")
+    listed = run_diff(session, plan, options: "--leave=10.0.0.0/8")
     expect_sent(listed, listing, "1 announced, 1 withdrawn, 1 unchanged")
   })
 }
@@ -861,9 +827,9 @@ test "a left block that isn't held isn't announced or counted, in one list or tw
     announce 10.0.0.0/15 10.4.0.0/25 11.0.0.0/16 next-hop=10.0.0.1 path=64500 origin=igp
 
     """
-  separator = each(",", " --leave ")
+  leave = "--leave=10.0.0.0/8:16-24{each(",", " --leave ")}192.0.2.0/24"
   with_tool(() => {
-    listed = diff_leaving(no_routes_held, plan, "10.0.0.0/8:16-24{separator}192.0.2.0/24")
+    listed = run_diff(no_routes_held, plan, options: leave)
     expect_sent(listed, listing, "3 announced, 0 withdrawn, 0 unchanged")
   })
 }
@@ -872,6 +838,7 @@ test "a left route stays though a rule rejects or rewrites it, and is reported" 
   blocks = "10.1.0.0/16 10.2.0.0/16 192.0.2.0/24 198.51.100.0/24"
   session = "{no_routes_held}announce {blocks} next-hop=10.0.0.1 path=64500\n"
   plan = "{blocks} next-hop=10.0.0.1 path=\n"
+  policy = "external 64500\nreject block=10.0.0.0/8:8-32\naccept then prepend=64500\n"
   listing = """
     # message 1, 51 bytes
     announce 198.51.100.0/24 next-hop=10.0.0.1 path=64500,64500 origin=igp
@@ -886,11 +853,7 @@ test "a left route stays though a rule rejects or rewrites it, and is reported" 
     1 announced, 1 withdrawn, 2 unchanged
     """
   with_tool(() => {
-    write_file(
-      "policy",
-      "external 64500\nreject block=10.0.0.0/8:8-32\naccept then prepend=64500\n",
-    )
-    listed = diff_leaving(session, plan, "10.1.0.0/16,192.0.2.0/24", "--policy policy")
+    listed = run_diff(session, plan, policy, "--leave=10.1.0.0/16,192.0.2.0/24")
     expect_sent(listed, listing, counts)
   })
 }
@@ -908,14 +871,16 @@ test "a left block's planned values, width and size aren't judged, but damage is
     announce 198.51.100.0/24 next-hop=10.0.0.1 path=64500 origin=igp
 
     """
-  (list, counts) = ("192.0.2.0/24,203.0.113.0/24", "1 announced, 0 withdrawn, 1 unchanged")
+  leave = "--leave=192.0.2.0/24,203.0.113.0/24"
+  counts = "1 announced, 0 withdrawn, 1 unchanged"
   too_large = "10.0.0.0/8 next-hop=1.1.1.1 path= others=99:c0:{"00".repeat(4096)}"
   with_tool(() => {
-    expect_sent(diff_leaving(session, plan, list), listing, counts)
-    expect_sent(diff_leaving(session, plan + too_large, "{list},10.0.0.0/8"), listing, counts)
-    expect diff_leaving(session, plan + too_large, list)
+    expect_sent(run_diff(session, plan, options: leave), listing, counts)
+    listed = run_diff(session, plan + too_large, options: "{leave},10.0.0.0/8")
+    expect_sent(listed, listing, counts)
+    expect run_diff(session, plan + too_large, options: leave)
       == refused("can't announce 10.0.0.0/8: {repack.Obstacle.too_large.message}")
-    expect diff_leaving(session, plan + "10.0.0.0/8 path=1", "{list},10.0.0.0/8")
+    expect run_diff(session, plan + "10.0.0.0/8 path=1", options: "{leave},10.0.0.0/8")
       == refused("plan: line 4: `next-hop` is missing")
   })
 }
@@ -934,36 +899,35 @@ test "an empty or malformed list is a wrong command line" with scenarios {
     " --leave 192.0.2.0/24",
     "192.0.2.0/24 --leave=",
   )
+  plan = "192.0.2.0/24 next-hop=10.0.0.1 path=64500\n"
   with_tool(() => {
     // It's found first, even if the session would be refused.
     for session in [filtered_session, ""] {
-      result = diff_leaving(session, "192.0.2.0/24 next-hop=10.0.0.1 path=64500\n", list)
+      result = run_diff(session, plan, options: "--leave={list}")
       expect result.exit_code == 2 and result.stderr.contains("--leave")
     }
   })
 }
 
 test "left routes don't make an empty plan or result acceptable" with scenarios {
-  (list, listing) =
-    ("0.0.0.0/0:32-32", "# message 1, 31 bytes\nwithdraw 192.0.2.0/24 198.51.100.0/24\n")
+  leave = "--leave=0.0.0.0/0:32-32"
+  listing = "# message 1, 31 bytes\nwithdraw 192.0.2.0/24 198.51.100.0/24\n"
   with_tool(() => {
-    expect diff_leaving(filtered_session, "# nothing\n", list)
+    expect run_diff(filtered_session, "# nothing\n", options: leave)
       == refused("plan: it has no routes; see --allow-empty-plan")
-    allowed = diff_leaving(filtered_session, "# nothing\n", list, "--allow-empty-plan")
+    allowed = run_diff(filtered_session, "# nothing\n", options: "{leave} --allow-empty-plan")
     expect_sent(allowed, listing, "0 announced, 2 withdrawn, 2 unchanged")
 
-    write_file("policy", "internal\nreject")
-    expect diff_leaving(filtered_session, plan_text, list, "--policy policy")
+    expect run_diff(filtered_session, plan_text, "internal\nreject", leave)
       == refused("policy: it accepts no routes; see --allow-empty-plan")
   })
 }
 
 test "a plan isn't empty just because all its blocks are left" with scenarios {
-  options = each("", "--policy policy")
+  policy: Str? = each(none, "internal\naccept")
   listing = "# message 1, 35 bytes\nwithdraw 192.0.2.0/24 198.51.100.0/24 203.0.113.0/24\n"
   with_tool(() => {
-    write_file("policy", "internal\naccept")
-    listed = diff_leaving(three_routes, plan_text, "10.0.0.0/8:8-32", options)
+    listed = run_diff(three_routes, plan_text, policy, "--leave=10.0.0.0/8:8-32")
     expect_sent(listed, listing, "0 announced, 3 withdrawn, 0 unchanged")
   })
 }
@@ -991,12 +955,12 @@ test "a withheld route is withdrawn though it's left, and only the plan's marks 
       "4 withheld\n0 announced, 3 withdrawn, 2 unchanged",
     ),
   )
+  leave = "--leave=0.0.0.0/0:0-32"
   with_tool(() => {
-    write_file("policy", "{neighbor}\naccept")
-    expect_sent(diff_leaving(session, plan, "0.0.0.0/0:0-32", "--policy policy"), listing, counts)
+    expect_sent(run_diff(session, plan, "{neighbor}\naccept", leave), listing, counts)
 
     // Only a policy withholds.
-    expect_sent(diff_leaving(session, plan, "0.0.0.0/0:0-32"), "", "0 withdrawn, 5 unchanged")
+    expect_sent(run_diff(session, plan, options: leave), "", "0 withdrawn, 5 unchanged")
   })
 }
 
@@ -1012,8 +976,7 @@ test "a withheld route is withdrawn though the plan has it just as it's held" wi
 
     """
   with_tool(() => {
-    write_file("policy", "external 64500\naccept\n")
-    listed = diff_leaving(session, plan, "0.0.0.0/0:32-32", "--policy policy")
+    listed = run_diff(session, plan, "external 64500\naccept\n", "--leave=0.0.0.0/0:32-32")
     expect_sent(listed, listing, "1 withheld")
   })
 }
@@ -1071,9 +1034,7 @@ test "--leave and switches may be repeated, and every session file counts" with 
 }
 
 test "table shows only what follows the last NOTIFICATION, in one form and order" with scenarios {
-  first = """
-    open four-byte-as
-    open four-byte-as
+  first = no_routes_held + """
     announce 172.16.0.0/12 next-hop=10.0.0.1 path=64500
     notification
     open extended-messages four-byte-as
@@ -1150,7 +1111,7 @@ test "a plan begun with table gets our number twice under an external policy" wi
     """
   with_tool(() => {
     plan = run_command("table -", input: session).stdout
-    expect_sent(diff_with_policy(session, plan, "external 64500\naccept\n"), listing, "1 announced")
+    expect_sent(run_diff(session, plan, "external 64500\naccept\n"), listing, "1 announced")
   })
 }
 
@@ -1178,7 +1139,7 @@ test "the first rule decides, whichever kind of condition each has" with scenari
 
     """
   with_tool(() => {
-    listed = diff_with_policy(no_routes_held, plan, policy)
+    listed = run_diff(no_routes_held, plan, policy)
     expect_sent(listed, listing, "policy: 1 unmatched, 0 withheld")
   })
 }
