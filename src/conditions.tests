@@ -1,10 +1,10 @@
-import ./attribute_text
 import ./policy_text
+import ./samples { route_of }
 
 // Says whether the condition holds for a route with these attributes.
 fn holds(condition: Str, words: Str) -> Bool {
   policy = policy_text.parse("internal\naccept {condition}") else panic("it has a first line")
-  route = attribute_text.parse("next-hop=10.0.0.1 {words}".words().list())
+  route = route_of("next-hop=10.0.0.1 {words}")
   policy.rules[0].conditions[0].holds(Block.containing(0, 0), route)
 }
 

@@ -1,10 +1,8 @@
 import ./as4
 import ./attribute_text
 import ./attributes { Attributes, Hop, Members, Opaque, Others }
-import ./samples { hex, update }
+import ./samples { hex, route_of, update }
 import ./sessions { Session, Width }
-
-fn route(text: Str) -> Shared { Frozen.of(attribute_text.parse(text.words().list())) }
 
 fn block(text: Str) -> Block { Block.parse(text) else panic("bad block") }
 
@@ -30,11 +28,11 @@ test "an announcement's bytes, worked by hand" {
     (Width.two, "400206 0202 fbf4 fbf5", "c00706 fbf4 c0000209"),
     (Width.four, "40020a 0202 0000fbf4 0000fbf5", "c00708 0000fbf4 c0000209"),
   )
-  attributes = route(
+  attributes = route_of(
     "next-hop=192.0.2.1 path=64500,64501 med=5 aggregator=64500:192.0.2.9"
       + " large-communities=1:2:3 others=9:80:bb"
   )
-  expect announcing(attributes, width).bytes() == update(
+  expect announcing(Frozen.of(attributes), width).bytes() == update(
     "",
     "40010100 {path} 400304c0000201 80040400000005 {aggregator} 800901bb"
       + " c0200c 00000001 00000002 00000003",
@@ -49,8 +47,8 @@ test "a withdrawal's bytes, worked by hand" {
 }
 
 test "a two-byte session gets stand-ins, with the real numbers beside them" {
-  attributes = route("next-hop=192.0.2.1 path=(1),65535,65536 aggregator=65536:192.0.2.9")
-  expect announcing(attributes, :two).bytes() == update(
+  attributes = route_of("next-hop=192.0.2.1 path=(1),65535,65536 aggregator=65536:192.0.2.9")
+  expect announcing(Frozen.of(attributes), :two).bytes() == update(
     "",
     "40010100 40020a 0301 0001 0202 ffff 5ba0 400304c0000201 c00706 5ba0 c0000209"
       + " c0110a 0202 0000ffff 00010000 c01208 00010000 c0000209",
@@ -68,7 +66,7 @@ test "any attributes read back, on a session of either width" (
   shared = Frozen.of(Attributes { ..attributes, others: Others(Members.of(others)) })
   expect received(shared, :four) == shared
   expect (received(shared, :two) == shared) == as4.can_carry(shared.path)
-  expect route(attribute_text.print(shared.value)) == shared
+  expect route_of(attribute_text.print(shared.value)) == shared.value
 }
 
 test "a long path is split into segments, and a long value gets a two-byte length" {

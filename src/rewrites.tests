@@ -1,6 +1,4 @@
-import ./attribute_text
-
-fn route_of(words: Str) -> Attributes { attribute_text.parse(words.words().list()) }
+import ./samples { route_of }
 
 const kept = "next-hop=10.0.0.1 origin=egp atomic-aggregate aggregator=1:10.0.0.9"
   + " communities=1:2 large-communities=1:2:3"

@@ -1,5 +1,10 @@
-// Helpers for tests that spell messages out by hand.
+// Helpers for tests that spell routes and messages out by hand.
 import codec
+import ./attribute_text
+import ./attributes { Attributes }
+
+// Reads attributes as a plan's line gives them.
+pub fn route_of(words: Str) -> Attributes { attribute_text.parse(words.words().list()) }
 
 pub fn hex(text: Str) -> List<u8> { codec.from_hex(text.replace(" ", "")) else panic("bad hex") }
 
