@@ -13,6 +13,13 @@ fn refusal(stream: [u8]) -> Text {
   ""
 }
 
+// Returns the offer in a stream that has just one OPEN.
+fn offer_in(stream: [u8]) -> Offer {
+  session = played(stream)
+  expect session.stage == :half_open and session.opens.size == 1
+  session.opens[0]
+}
+
 const router = Router { network: 64500, id: 0xc000_0201 }
 
 test "an OPEN's capabilities are read, and unknown ones are skipped" {
@@ -27,7 +34,7 @@ test "an OPEN's capabilities are read, and unknown ones are skipped" {
     ("4504 00010102", Offer { sends_path_ids: true }),
     ("4504 00010103", Offer { sends_path_ids: true, receives_path_ids: true }),
   )
-  expect played(open(capabilities)).stage == :half_open(Offer { ..offer, router })
+  expect offer_in(open(capabilities)) == Offer { ..offer, router }
 }
 
 test "a side that names families offers IPv4 unicast only if it names that one" {
@@ -71,8 +78,7 @@ fn offer_with(chosen: [(Text, Text)], joins: Bool) -> Offer {
   }
 
   bytes = capabilities.map(((code, value)) => "{code} {(value.size / 2).hex(2)} {value}")
-  :half_open(offer) = played(open(bytes.join(" "))).stage else panic("it's one OPEN")
-  offer
+  offer_in(open(bytes.join(" ")))
 }
 
 test "an OPEN offers all that any of its entries offers, in one capability or several" {
@@ -91,8 +97,8 @@ test "an OPEN offers all that any of its entries offers, in one capability or se
 
 test "capabilities may be in several parameters, in the short form or the wide one" {
   parameters = each("0c 0202 0600 0206 41040000fbf4", "ff ff 000e 020002 0600 020006 41040000fbf4")
-  expect played(message(1, hex("04 fbf4 005a c0000201 {parameters}"))).stage
-    == :half_open(Offer { router, four_byte_numbers: true, extended_messages: true })
+  expect offer_in(message(1, hex("04 fbf4 005a c0000201 {parameters}")))
+    == Offer { router, four_byte_numbers: true, extended_messages: true }
 }
 
 test "one router's OPEN doesn't count as both sides' offers" {

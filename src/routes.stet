@@ -11,10 +11,6 @@ pub data Announcement { attributes: Shared, blocks: List<Block> }
 
 pub data Update { withdrawn: List<Block> = [], announcement: Announcement? = none }
 
-pub spec fn announces(update: Update, block: Block) -> Bool {
-  update.announcement is some(announcement) and announcement.blocks.has(block)
-}
-
 // Returns what a neighbor holds for a block after an update, given what it held before. If one
 // update both withdraws and announces a block, the announcement counts (RFC 4271, 4.3).
 pub spec fn after_update(held: Shared?, update: Update, block: Block) -> Shared? {

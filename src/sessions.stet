@@ -72,7 +72,7 @@ fn has_path_ids(sender: Offer, receiver: Offer) -> Bool {
   sender.sends_path_ids and receiver.receives_path_ids
 }
 
-pub type Stage = new | half_open(Offer) | established(Terms) | closed
+pub type Stage = new | half_open | established(Terms) | closed
 
 pub type Session {
   pub readonly stage: Stage,
@@ -82,7 +82,7 @@ pub type Session {
 }
   claim match @stage {
     :new | :closed => @opens.size == 0
-    :half_open(first) => @opens == [first]
+    :half_open => @opens.size == 1
     :established(terms) => @opens.size == 2 and were_offered(terms, @opens[0], @opens[1])
   }
 
@@ -122,8 +122,8 @@ pub fn Session.receive(edit self, message: Message) {
   match message {
     :open(offer) => {
       @stage = match @stage {
-        :new | :closed => :half_open(offer)
-        :half_open(first) => :established(negotiate(first, offer))
+        :new | :closed => :half_open
+        :half_open => :established(negotiate(@opens[0], offer))
         :established(_) => fail Problem.extra_open
       }
 
@@ -151,7 +151,7 @@ pub fn Session.terms(self) -> Terms {
 
   match @stage {
     :established(terms) => terms
-    :new | :half_open(_) => fail Problem.not_opened
+    :new | :half_open => fail Problem.not_opened
     :closed => fail Problem.closed
   }
 }
