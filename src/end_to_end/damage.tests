@@ -1,6 +1,6 @@
 // Damage anywhere in the input refuses the run, and nothing is written.
 import server/scenarios { read_file, run_command, write_file }
-import ../repack
+import ../obstacles { Obstacle }
 import ../samples { open }
 import ../sessions
 import ./tool { no_routes_held, plan_text, refused, run_diff, three_routes, with_tool }
@@ -13,7 +13,7 @@ test "a refusal leaves the output as it was" with scenarios {
     expect run_command("diff - --plan plan -o out", input: open("") + [0xff])
       == refused("-: message 2, at byte 31: the input ends inside the message")
     expect run_command("diff - --plan plan -o out", input: "open four-byte-as\nopen")
-      == refused("can't announce 10.2.0.0/16: {repack.Obstacle.wide_number.message}")
+      == refused("can't announce 10.2.0.0/16: {Obstacle.wide_number.message}")
     expect run_command("diff session --plan - -o out", input: samples.hex("fffe 2300"))
       == refused("-: it isn't text")
     expect run_command("diff session - --plan plan -o out", input: "notification")

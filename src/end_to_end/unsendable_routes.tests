@@ -1,6 +1,6 @@
 // A route's values, width and size refuse the run just if it would be sent with them.
 import server/scenarios { read_file, run_command, write_file }
-import ../repack
+import ../obstacles { Obstacle }
 import ./tool { expect_sent, no_routes_held, refused, run_diff, three_routes, with_tool }
 
 test "a new or changed route that a router would reject is refused" with scenarios {
@@ -76,9 +76,9 @@ test "odd values that aren't ruled out are announced" with scenarios {
 
 test "a value that an action sets is judged just if it would be sent" with scenarios {
   (action, obstacle) = each(
-    ("next-hop=127.0.0.1", repack.Obstacle.bad_next_hop),
-    ("prepend=0", repack.Obstacle.bad_path),
-    ("prepend=65536", repack.Obstacle.wide_number),
+    ("next-hop=127.0.0.1", Obstacle.bad_next_hop),
+    ("prepend=0", Obstacle.bad_path),
+    ("prepend=65536", Obstacle.wide_number),
   )
   (session, plan) = ("open\nopen", "192.0.2.0/24 next-hop=10.0.0.1 path=")
   with_tool(() => {
@@ -102,7 +102,7 @@ test "our own number is held to the session's width" with scenarios {
   policy = "external 4200000001\naccept\n"
   with_tool(() => {
     expect run_diff(session, plan, policy)
-      == refused("can't announce 192.0.2.0/24: {repack.Obstacle.wide_number.message}")
+      == refused("can't announce 192.0.2.0/24: {Obstacle.wide_number.message}")
     expect run_diff(session, plan, policy, "--as4-path").stdout
       .ends_with("announce 192.0.2.0/24 next-hop=10.0.0.1 path=4200000001 origin=igp\n")
   })
@@ -112,7 +112,7 @@ test "a route's size is judged as it would be sent" with scenarios {
   // The first fills a message to its last byte, and the second is too large for one.
   full = "10.0.0.0/16 next-hop=1.1.1.1 path= others=99:c0:{"00".repeat(4052)}"
   over = "10.0.0.0/16 next-hop=1.1.1.1 path= others=99:80:{"00".repeat(4053)}"
-  too_large = refused("can't announce 10.0.0.0/16: {repack.Obstacle.too_large.message}")
+  too_large = refused("can't announce 10.0.0.0/16: {Obstacle.too_large.message}")
   with_tool(() => {
     expect run_diff(no_routes_held, full, "internal\naccept").exit_code == 0
     expect run_diff(no_routes_held, full, "external 1\naccept") == too_large
@@ -164,7 +164,7 @@ test "a left block's planned values, width and size aren't judged, but damage is
     listed = run_diff(session, plan + too_large, options: "{leave},10.0.0.0/8")
     expect_sent(listed, listing, counts)
     expect run_diff(session, plan + too_large, options: leave)
-      == refused("can't announce 10.0.0.0/8: {repack.Obstacle.too_large.message}")
+      == refused("can't announce 10.0.0.0/8: {Obstacle.too_large.message}")
     expect run_diff(session, plan + "10.0.0.0/8 path=1", options: "{leave},10.0.0.0/8")
       == refused("plan: line 4: `next-hop` is missing")
   })
