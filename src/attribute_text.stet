@@ -4,9 +4,7 @@ import ./attributes {
   Aggregator, Attributes, Hop, LargeCommunity, Members, NetworkSet, Opaque, Origin, Others,
 }
 import ./blocks { address_text, parse_address }
-
-// What's wrong with a line of text, in words for its author.
-pub data Mistake { reason: Text }
+import ./syntax { Mistake, parse_list, parse_u32 }
 
 table Field            | word: Str              | example: Str {
   next_hop             | "next-hop"             | "=192.0.2.1"
@@ -61,17 +59,8 @@ fn set_field(edit route: Attributes, field: Field, value: Str?) -> ()? {
   ()
 }
 
-pub fn parse_u32(text: Str) -> u32? { u32.of(try text.parse_digits(10)) }
-
 fn parse_members<T: Ordered + Owned>(text: Str, parse_item: fn(Str) -> T?) -> Members<T>? {
   Members.of(try parse_list(text, parse_item))
-}
-
-// Reads one or more items with commas between them.
-pub fn parse_list<T: Owned>(text: Str, parse_item: fn(Str) -> T?) -> List<T>? {
-  var items = List<T>()
-  for item in text.split(',') { items.push(try parse_item(item)) }
-  items
 }
 
 fn parse_path(text: Str) -> List<Hop>? {

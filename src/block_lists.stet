@@ -1,5 +1,7 @@
-// A policy's lists of blocks. A lookup takes at most 33 steps, however long the list is.
+// Lists of blocks, as a policy and --leave give them. A lookup takes at most 33 steps, however long
+// the list is.
 import ./blocks { Block, Length }
+import ./syntax { parse_list }
 
 // Every block that's within this one, and whose length is from `shortest` to `longest`.
 pub data BlockRange { within: Block, shortest: Length, longest: Length }
@@ -68,3 +70,17 @@ pub fn BlockList.new(ranges: [BlockRange]) -> BlockList {
 pub fn BlockList.has(self, block: Block) -> Bool {
   @outer_lengths.any(outer => @entries.has(entry_for(block, outer)))
 }
+
+// Reads a list such as 192.0.2.0/24,10.0.0.0/8:16-24.
+pub fn BlockList.parse(list: Str) -> BlockList? { BlockList(try parse_list(list, parse_range)) }
+
+fn parse_range(text: Str) -> BlockRange? {
+  (block, lengths) = text.cut(':')
+  within = try Block.parse(block)
+  given = lengths else return BlockRange { within, shortest: within.length, longest: within.length }
+  (first, last) = given.cut('-')
+  (shortest, longest) = (try parse_length(first), try parse_length(try last))
+  if within.length <= shortest <= longest { BlockRange { within, shortest, longest } } else { none }
+}
+
+fn parse_length(text: Str) -> Length? { Length.of(try text.parse_digits(10)) }

@@ -113,7 +113,7 @@ fn read_policy(file: cli.FileOrDash) -> Policy {
 // Every `--leave` counts, since dropping one would withdraw the routes that it was meant to keep.
 fn parse_leave(lists: [Text]) -> BlockList? {
   if lists.is_empty() { return none }
-  policy_text.parse_block_list(lists.join(",")) else fail cli.invalid(
+  BlockList.parse(lists.join(",")) else fail cli.invalid(
     "repack",
     "--leave takes a list like 192.0.2.0/24,10.0.0.0/8:16-24, with no bits set past a block's length",
   )

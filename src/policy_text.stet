@@ -1,11 +1,11 @@
 // Policies as text, and the report on what one did.
-import ./attribute_text { Mistake, parse_community, parse_list, parse_u32 }
-import ./block_lists { BlockList, BlockRange }
-import ./blocks { Block, Length, parse_address }
+import ./attribute_text { parse_community }
+import ./block_lists { BlockList }
+import ./blocks { parse_address }
 import ./conditions { CommunityList, CommunityPattern, Condition, Source }
 import ./policies { Export, Policy, Rule, Verdict }
 import ./rewrites { Actions, Neighbor, Network }
-import ./route_text
+import ./syntax { Mistake, each_line, parse_list, parse_u32 }
 
 table ConditionName | example: Str {
   block             | "10.0.0.0/8 or 10.0.0.0/8:16-24, with no bits set past a block's length"
@@ -26,7 +26,7 @@ table ActionName     | word: Str            | example: Str {
 // Returns none if the text has only comments and blank lines.
 pub fn parse(text: Str) -> Policy? {
   var found: Policy? = none
-  route_text.each_line(text, (line, words) => {
+  each_line(text, (line, words) => {
     if edit found is some(policy) {
       if not policy.add(parse_rule(line, words)) {
         fail Mistake { reason: "`local-pref` is only for `internal`, and `prepend` for `external`" }
@@ -102,7 +102,7 @@ fn each_setting(words: [Str], handle: fn(Str, Str) fails Mistake) {
 
 fn parse_condition(name: ConditionName, list: Str) -> Condition? {
   match name {
-    :block => :block(try parse_block_list(list))
+    :block => :block(try BlockList.parse(list))
     :community => :community(try parse_community_list(list))
     :via => :via(Set.of(try parse_list(list, parse_u32)))
     :from => :from(Set.of(try parse_list(list, parse_source)))
@@ -122,21 +122,6 @@ fn set_action(edit actions: Actions, name: ActionName, value: Str) -> ()? {
 
   ()
 }
-
-pub fn parse_block_list(list: Str) -> BlockList? {
-  BlockList(try parse_list(list, parse_block_range))
-}
-
-fn parse_block_range(text: Str) -> BlockRange? {
-  (block, lengths) = text.cut(':')
-  within = try Block.parse(block)
-  given = lengths else return BlockRange { within, shortest: within.length, longest: within.length }
-  (first, last) = given.cut('-')
-  (shortest, longest) = (try parse_length(first), try parse_length(try last))
-  if within.length <= shortest <= longest { BlockRange { within, shortest, longest } } else { none }
-}
-
-fn parse_length(text: Str) -> Length? { Length.of(try text.parse_digits(10)) }
 
 fn parse_community_list(list: Str) -> CommunityList? {
   CommunityList { patterns: Set.of(try parse_list(list, parse_pattern)) }

@@ -1,4 +1,4 @@
-import ./route_text { BadLine }
+import ./syntax { BadLine }
 
 test "a policy begins by saying who the neighbor is" {
   expect parse("internal")?.neighbor == :internal

@@ -1,15 +1,10 @@
 // Tables and made-up sessions as text. A table's line has one or more blocks and then their
 // attributes, and a session's has a message. In both, # begins a comment.
-import ./attribute_text { Mistake }
+import ./attribute_text
 import ./blocks { Block }
 import ./routes { Announcement, Table, Update }
 import ./sessions { Message, Offer, Session }
-
-pub data BadLine { number: Int, reason: Text }
-
-BadLine is Shown {
-  fn text(self) -> Text { "line {@number}: {@reason}" }
-}
+import ./syntax { Mistake, each_line }
 
 pub fn parse_table(text: Str) -> Table {
   var table = Table()
@@ -78,30 +73,6 @@ fn parse_offer(words: [Str]) -> Offer {
   }
 
   offer
-}
-
-// Passes on the number and the words of each line that has any.
-pub fn each_line(text: Str, handle: fn(Int, [Str]) fails Mistake) {
-  for index, line in text.lines() {
-    (said, comment) = line.cut('#')
-    if comment is some(skipped) and may_hide_lines(skipped.trim_end()) {
-      fail BadLine { number: index + 1, reason: "its comment has a control character" }
-    }
-
-    words = said.words().list()
-    if words.is_empty() { continue }
-    handle(index + 1, words) catch mistake {
-      fail BadLine { number: index + 1, reason: mistake.reason }
-    }
-  }
-}
-
-// A comment would hide lines that end some other way than with LF, or that were overwritten with
-// zeros, and the routes on them would be withdrawn.
-fn may_hide_lines(comment: Str) -> Bool {
-  comment.split('\t').any(part => part.has_controls())
-    or comment.contains("\u{2028}")
-    or comment.contains("\u{2029}")
 }
 
 fn parse_announcement(words: [Str]) -> Announcement {

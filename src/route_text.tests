@@ -1,3 +1,5 @@
+import ./syntax { BadLine }
+
 fn printed(table: Table) -> Text {
   var out = List<u8>()
   print_table(table, bytes => out.extend(bytes))

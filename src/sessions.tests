@@ -1,4 +1,5 @@
 import ./route_text
+import ./syntax { BadLine }
 
 fn played(script: Str) -> Session {
   var session = Session()
@@ -36,13 +37,10 @@ test "a NOTIFICATION drops the routes, and the next OPENs settle new terms" {
 
 test "messages out of order are refused" {
   expect played("open").terms() fails :not_opened
-  expect played("open\nwithdraw 9.0.0.0/8") fails route_text.BadLine {
+  expect played("open\nwithdraw 9.0.0.0/8") fails BadLine {
     number: 2,
     reason: Problem.early_update.message,
   }
 
-  expect played("open\nopen\nopen") fails route_text.BadLine {
-    number: 3,
-    reason: Problem.extra_open.message,
-  }
+  expect played("open\nopen\nopen") fails BadLine { number: 3, reason: Problem.extra_open.message }
 }

@@ -1,0 +1,43 @@
+// What plans, made-up sessions and policies share: lines, comments, words and lists.
+
+// What's wrong with a line of text, in words for its author.
+pub data Mistake { reason: Text }
+
+pub data BadLine { number: Int, reason: Text }
+
+BadLine is Shown {
+  fn text(self) -> Text { "line {@number}: {@reason}" }
+}
+
+// Passes on the number and the words of each line that has any.
+pub fn each_line(text: Str, handle: fn(Int, [Str]) fails Mistake) {
+  for index, line in text.lines() {
+    (said, comment) = line.cut('#')
+    if comment is some(skipped) and may_hide_lines(skipped.trim_end()) {
+      fail BadLine { number: index + 1, reason: "its comment has a control character" }
+    }
+
+    words = said.words().list()
+    if words.is_empty() { continue }
+    handle(index + 1, words) catch mistake {
+      fail BadLine { number: index + 1, reason: mistake.reason }
+    }
+  }
+}
+
+// A comment would hide lines that end some other way than with LF, or that were overwritten with
+// zeros, and the routes on them would be withdrawn.
+fn may_hide_lines(comment: Str) -> Bool {
+  comment.split('\t').any(part => part.has_controls())
+    or comment.contains("\u{2028}")
+    or comment.contains("\u{2029}")
+}
+
+// Reads one or more items with commas between them.
+pub fn parse_list<T: Owned>(text: Str, parse_item: fn(Str) -> T?) -> List<T>? {
+  var items = List<T>()
+  for item in text.split(',') { items.push(try parse_item(item)) }
+  items
+}
+
+pub fn parse_u32(text: Str) -> u32? { u32.of(try text.parse_digits(10)) }
