@@ -4,7 +4,7 @@ import ./attributes {
   Aggregator, Attributes, Hop, LargeCommunity, Members, NetworkSet, Opaque, Origin, Others,
 }
 import ./blocks { address_text, parse_address }
-import ./syntax { Mistake, parse_list, parse_u32 }
+import ./syntax { Mistake, each_setting, has_setting, parse_list, parse_u32 }
 
 table Field            | word: Str              | example: Str {
   next_hop             | "next-hop"             | "=192.0.2.1"
@@ -21,19 +21,16 @@ table Field            | word: Str              | example: Str {
 }
 
 pub fn parse(words: [Str]) -> Attributes {
-  var result = Attributes { path: [], next_hop: 0 }, given = List<Field>()
-  for word in words {
-    (name, value) = word.cut('=')
-    field = Field.all.first_where(field => field.word == name)
-      else fail Mistake { reason: "`{name}` isn't an attribute" }
-    if given.has(field) { fail Mistake { reason: "`{name}` is given twice" } }
-    given.push(field)
-    set_field(edit result, field, value)
-      else fail Mistake { reason: "`{word}` should be like {name}{field.example}" }
-  }
+  var result = Attributes { path: [], next_hop: 0 }
+  each_setting(words, setting => {
+    field = Field.all.first_where(field => field.word == setting.name)
+      else fail Mistake { reason: "`{setting.name}` isn't an attribute" }
+    set_field(edit result, field, setting.value)
+      else fail Mistake { reason: "`{setting.word}` should be like {field.word}{field.example}" }
+  })
 
   for field in [Field.next_hop, Field.path] {
-    if not given.has(field) { fail Mistake { reason: "`{field.word}` is missing" } }
+    if not has_setting(words, field.word) { fail Mistake { reason: "`{field.word}` is missing" } }
   }
 
   result

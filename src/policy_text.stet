@@ -5,7 +5,7 @@ import ./blocks { parse_address }
 import ./conditions { CommunityList, CommunityPattern, Condition, Source }
 import ./policies { Export, Policy, Rule, Verdict }
 import ./rewrites { Actions, Neighbor, Network }
-import ./syntax { Mistake, each_line, parse_list, parse_u32 }
+import ./syntax { Mistake, each_line, each_setting, parse_list, parse_u32 }
 
 table ConditionName | example: Str {
   block             | "10.0.0.0/8 or 10.0.0.0/8:16-24, with no bits set past a block's length"
@@ -66,10 +66,11 @@ fn parse_rule(line: Int, words: [Str]) -> Rule {
 
 fn parse_conditions(words: [Str]) -> List<Condition> {
   var found = List<Condition>()
-  each_setting(words, (name, list) => {
-    known = ConditionName.from_name(name) else fail Mistake { reason: "`{name}` isn't a condition" }
-    condition = parse_condition(known, list)
-      else fail Mistake { reason: "`{name}` takes a list of items like {known.example}" }
+  each_setting(words, setting => {
+    known = ConditionName.from_name(setting.name)
+      else fail Mistake { reason: "`{setting.name}` isn't a condition" }
+    condition = parse_condition(known, setting.value)
+      else fail Mistake { reason: "`{known.name}` takes a list of items like {known.example}" }
     found.push(condition)
   })
 
@@ -78,29 +79,18 @@ fn parse_conditions(words: [Str]) -> List<Condition> {
 
 fn parse_actions(words: [Str]) -> Actions {
   var actions = Actions {}
-  each_setting(words, (name, value) => {
-    known = ActionName.all.first_where(action => action.word == name)
-      else fail Mistake { reason: "`{name}` isn't an action" }
-    set_action(edit actions, known, value)
-      else fail Mistake { reason: "`{name}` should be like {name}={known.example}" }
+  each_setting(words, setting => {
+    known = ActionName.all.first_where(action => action.word == setting.name)
+      else fail Mistake { reason: "`{setting.name}` isn't an action" }
+    set_action(edit actions, known, setting.value)
+      else fail Mistake { reason: "`{known.word}` should be like {known.word}={known.example}" }
   })
 
   actions
 }
 
-// Passes on the two sides of each word's `=`. A missing value is as wrong as an empty one.
-fn each_setting(words: [Str], handle: fn(Str, Str) fails Mistake) {
-  for at, word in words {
-    (name, value) = word.cut('=')
-    if words[..at].any(earlier => earlier.cut('=').0 == name) {
-      fail Mistake { reason: "`{name}` is given twice" }
-    }
-
-    handle(name, value else "")
-  }
-}
-
-fn parse_condition(name: ConditionName, list: Str) -> Condition? {
+fn parse_condition(name: ConditionName, value: Str?) -> Condition? {
+  list = try value
   match name {
     :block => :block(try BlockList.parse(list))
     :community => :community(try parse_community_list(list))
@@ -109,8 +99,9 @@ fn parse_condition(name: ConditionName, list: Str) -> Condition? {
   }
 }
 
-// Returns none if the value is malformed.
-fn set_action(edit actions: Actions, name: ActionName, value: Str) -> ()? {
+// Returns none if the value is missing or malformed.
+fn set_action(edit actions: Actions, name: ActionName, given: Str?) -> ()? {
+  value = try given
   match name {
     :next_hop => actions.next_hop = try parse_address(value)
     :med => actions.med = try parse_u32(value)

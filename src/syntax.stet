@@ -1,4 +1,4 @@
-// What plans, made-up sessions and policies share: lines, comments, words and lists.
+// What plans, made-up sessions and policies share: lines, comments, settings and lists.
 
 // What's wrong with a line of text, in words for its author.
 pub data Mistake { reason: Text }
@@ -32,6 +32,20 @@ fn may_hide_lines(comment: Str) -> Bool {
     or comment.contains("\u{2028}")
     or comment.contains("\u{2029}")
 }
+
+// A word such as `med=10`. One with no `=` has no value, which isn't the same as an empty one.
+pub data NamedValue { word: Str, name: Str, value: Str? }
+
+// Passes on each word in turn. A name that's given twice is refused before its value is read.
+pub fn each_setting(words: [Str], handle: fn(NamedValue) fails Mistake) {
+  for at, word in words {
+    (name, value) = word.cut('=')
+    if has_setting(words[..at], name) { fail Mistake { reason: "`{name}` is given twice" } }
+    handle(NamedValue { word, name, value })
+  }
+}
+
+pub fn has_setting(words: [Str], name: Str) -> Bool { words.any(word => word.cut('=').0 == name) }
 
 // Reads one or more items with commas between them.
 pub fn parse_list<T: Owned>(text: Str, parse_item: fn(Str) -> T?) -> List<T>? {
