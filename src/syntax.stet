@@ -45,7 +45,10 @@ pub fn each_setting(words: [Str], handle: fn(NamedValue) fails Mistake) {
   }
 }
 
-pub fn has_setting(words: [Str], name: Str) -> Bool { words.any(word => word.cut('=').0 == name) }
+// Each line of a plan calls this several times, so it doesn't search a word for its `=`.
+pub fn has_setting(words: [Str], name: Str) -> Bool {
+  words.any(word => word.get(name.size) is none | some('=') and word.starts_with(name))
+}
 
 // Reads one or more items with commas between them.
 pub fn parse_list<T: Owned>(text: Str, parse_item: fn(Str) -> T?) -> List<T>? {
