@@ -1,21 +1,13 @@
 // Export policies, which turn a plan into the table that one neighbor should hold.
 import ./attributes { Attributes }
 import ./blocks { Block }
-import ./conditions { Condition }
-import ./rewrites { Actions, Neighbor, may_leave }
+import ./rewrites { Neighbor, may_leave }
 import ./routes { Shared, Table }
 import ./rule_index { RuleIndex }
+import ./rules { Rule }
 
 pub type Policy { pub readonly neighbor: Neighbor, pub readonly rules: List<Rule> = [] }
   claim every rule in @rules { rule.suits(@neighbor) }
-
-pub data Rule { line: Int, conditions: List<Condition>, verdict: Verdict }
-
-pub type Verdict = reject | accept(Actions)
-
-fn Rule.suits(self, neighbor: Neighbor) -> Bool {
-  if @verdict is :accept(actions) { actions.suit(neighbor) } else { true }
-}
 
 pub fn Policy.new(neighbor: Neighbor) -> Policy { Policy { neighbor } }
 
@@ -53,12 +45,6 @@ pub spec fn must_withhold(route: Attributes, neighbor: Neighbor) -> Bool {
       :external(_) => 65281 <= community % 65536 <= 65283
     }
   }
-}
-
-pub fn Rule.matches(self, block: Block, route: Attributes) -> Bool {
-  claim result == every condition in @conditions { condition.holds(block, route) }
-
-  @conditions.all(condition => condition.holds(block, route))
 }
 
 // `export` comes to the same decisions by an index of the rules.

@@ -3,8 +3,9 @@ import ./attribute_text { parse_community }
 import ./block_lists { BlockList }
 import ./blocks { parse_address }
 import ./conditions { CommunityList, CommunityPattern, Condition, Source }
-import ./policies { Export, Policy, Rule, Verdict }
+import ./policies { Export, Policy }
 import ./rewrites { Actions, Neighbor, Network }
+import ./rules { Rule, Verdict }
 import ./syntax { Mistake, each_line, each_setting, parse_list, parse_u32 }
 
 table ConditionName | example: Str {

@@ -2,10 +2,78 @@
 // keys of one of its conditions, and is tried only for the routes that have one of those keys.
 import random
 import ./attributes { Attributes }
-import ./blocks { Block }
-import ./conditions { Key, Part, has_key }
-import ./policies { Rule }
+import ./block_lists { entry_for }
+import ./blocks { Block, Length }
+import ./conditions { CommunityPattern, Condition, Source, source_of }
 import ./routes { Shared, Table }
+import ./rules { Rule }
+
+// ## Keys, by which a route finds the conditions that it meets
+
+type Key =
+  | any_route
+  | block((Block, Length))
+  | community(CommunityPattern)
+  | via(u32)
+  | from(Source)
+
+// What has to be looked at to find a route's keys of one kind.
+type Part = nothing | outer_block(Length) | communities | first_halves | hops | source
+
+fn Key.part(self) -> Part {
+  match self {
+    :any_route => :nothing
+    :block((outer, _)) => :outer_block(outer.length)
+    :community(:exactly(_)) => :communities
+    :community(:first_half(_)) => :first_halves
+    :via(_) => :hops
+    :from(_) => :source
+  }
+}
+
+spec fn has_key(block: Block, route: Attributes, key: Key) -> Bool {
+  match key {
+    :any_route => true
+    :block(entry) => entry == entry_for(block, entry.0.length)
+    :community(:exactly(whole)) => route.communities.items.has(whole)
+    :community(:first_half(half)) => any mark in route.communities.items { mark / 65536 == half }
+    :via(number) => any hop in route.path { hop.networks().has(number) }
+    :from(source) => source_of(route.path) == source
+  }
+}
+
+fn keys_of(condition: Condition) -> List<Key> {
+  claim every block: Block, route: Attributes {
+    if condition.holds(block, route) {
+      any key in result { has_key(block, route, key) }
+    }
+  }
+
+  match condition {
+    :block(list) => list.entries.map(entry => Key.block(entry))
+    :community(list) => list.patterns.map(pattern => Key.community(pattern))
+    :via(numbers) => numbers.map(number => Key.via(number))
+    :from(sources) => sources.map(source => Key.from(source))
+  }
+}
+
+fn Part.keys(self, block: Block, route: Attributes) -> List<Key> {
+  claim every key: Key {
+    if key.part() == self and has_key(block, route, key) { result.has(key) }
+  }
+
+  marks = route.communities.items
+  match self {
+    :nothing => [:any_route]
+    :outer_block(length) => [:block(entry_for(block, length))]
+    :communities => marks.map(mark => Key.community(:exactly(mark)))
+    :first_halves => marks.map(mark => Key.community(:first_half(u16(mark >> 16))))
+    :hops => route.path.flat_map(hop => hop.networks()).map(number => Key.via(number))
+    :source => if source_of(route.path) is some(source) { [:from(source)] } else { [] }
+  }
+}
+
+// ## The index
 
 pub type RuleIndex {
   pub readonly rules: [Rule],
@@ -94,7 +162,7 @@ fn keys_for(rule: Rule, sample: [(Block, Shared)], max_keys: Int) -> List<Key> {
     sample.count(((block, route)) => condition.holds(block, route.value))
   }) else return [:any_route]
 
-  keys = rarest.keys()
+  keys = keys_of(rarest)
   if keys.size <= max_keys { keys } else { [:any_route] }
 }
 
