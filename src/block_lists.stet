@@ -13,23 +13,27 @@ spec fn is_in_range(block: Block, range: BlockRange) -> Bool {
     and range.shortest <= block.length <= range.longest
 }
 
-pub fn entry_for(block: Block, outer: Length) -> (Block, Length) {
-  (Block.containing(block.address, outer), block.length)
+// Every block of one length that's within a given block, such as the /24s in 10.0.0.0/8.
+pub data Layer { within: Block, length: Length }
+
+// Returns the layer that has this block, within a block of the outer length.
+pub fn layer_of(block: Block, outer: Length) -> Layer {
+  Layer { within: Block.containing(block.address, outer), length: block.length }
 }
 
-spec fn is_entry(entry: (Block, Length), range: BlockRange) -> Bool {
-  entry.0 == range.within and range.shortest <= entry.1 <= range.longest
+spec fn has_layer(range: BlockRange, layer: Layer) -> Bool {
+  layer.within == range.within and range.shortest <= layer.length <= range.longest
 }
 
-proof fn in_range_is_entry(block: Block, range: BlockRange) {
-  claim is_in_range(block, range) == is_entry(entry_for(block, range.within.length), range)
+proof fn range_is_its_layers(block: Block, range: BlockRange) {
+  claim is_in_range(block, range) == has_layer(range, layer_of(block, range.within.length))
 }
 
 pub type BlockList {
-  // A range has an entry for each length that it allows.
-  pub readonly entries: Set<(Block, Length)>,
+  // A range has a layer for each length that it allows.
+  pub readonly layers: Set<Layer>,
 
-  // The lengths of the entries' own blocks.
+  // The lengths of the blocks that the layers are within.
   outer_lengths: List<Length>,
 }
 
@@ -38,37 +42,38 @@ pub fn BlockList.new(ranges: [BlockRange]) -> BlockList {
     result.has(block) == any range in ranges { is_in_range(block, range) }
   }
 
-  var entries = Set<(Block, Length)>(), outer_lengths = List<Length>()
+  var layers = Set<Layer>(), outer_lengths = List<Length>()
   for at, range in ranges {
     invariant every done in ranges[..at] { outer_lengths.has(done.within.length) }
-    invariant every entry: (Block, Length) {
-      entries.has(entry) == any done in ranges[..at] { is_entry(entry, done) }
+    invariant every layer: Layer {
+      layers.has(layer) == any done in ranges[..at] { has_layer(done, layer) }
     }
 
     outer_lengths.push_unique(range.within.length)
-    spec before = entries
+    spec before = layers
     for length in range.shortest..range.longest + 1 {
-      invariant every entry: (Block, Length) {
-        entries.has(entry) == (before.has(entry) or (is_entry(entry, range) and entry.1 < length))
+      invariant every layer: Layer {
+        layers.has(layer)
+          == (before.has(layer) or (has_layer(range, layer) and layer.length < length))
       }
 
-      entries.add((range.within, Length(length)))
+      layers.add(Layer { within: range.within, length: Length(length) })
     }
   }
 
   prove every block: Block {
     every range in ranges {
-      is_in_range(block, range) == is_entry(entry_for(block, range.within.length), range)
+      is_in_range(block, range) == has_layer(range, layer_of(block, range.within.length))
     }
   } by {
-    in_range_is_entry(block, range)
+    range_is_its_layers(block, range)
   }
 
-  BlockList { entries, outer_lengths }
+  BlockList { layers, outer_lengths }
 }
 
 pub fn BlockList.has(self, block: Block) -> Bool {
-  @outer_lengths.any(outer => @entries.has(entry_for(block, outer)))
+  @outer_lengths.any(outer => @layers.has(layer_of(block, outer)))
 }
 
 // Reads a list such as 192.0.2.0/24,10.0.0.0/8:16-24.

@@ -2,7 +2,7 @@
 // keys of one of its conditions, and is tried only for the routes that have one of those keys.
 import random
 import ./attributes { Attributes }
-import ./block_lists { entry_for }
+import ./block_lists { Layer, layer_of }
 import ./blocks { Block, Length }
 import ./conditions { CommunityPattern, Condition, Source, source_of }
 import ./routes { Shared, Table }
@@ -10,12 +10,7 @@ import ./rules { Rule }
 
 // ## Keys, by which a route finds the conditions that it meets
 
-type Key =
-  | any_route
-  | block((Block, Length))
-  | community(CommunityPattern)
-  | via(u32)
-  | from(Source)
+type Key = any_route | block(Layer) | community(CommunityPattern) | via(u32) | from(Source)
 
 // What has to be looked at to find a route's keys of one kind.
 type Part = nothing | outer_block(Length) | communities | first_halves | hops | source
@@ -23,7 +18,7 @@ type Part = nothing | outer_block(Length) | communities | first_halves | hops | 
 fn Key.part(self) -> Part {
   match self {
     :any_route => :nothing
-    :block((outer, _)) => :outer_block(outer.length)
+    :block(layer) => :outer_block(layer.within.length)
     :community(:exactly(_)) => :communities
     :community(:first_half(_)) => :first_halves
     :via(_) => :hops
@@ -34,7 +29,7 @@ fn Key.part(self) -> Part {
 spec fn has_key(block: Block, route: Attributes, key: Key) -> Bool {
   match key {
     :any_route => true
-    :block(entry) => entry == entry_for(block, entry.0.length)
+    :block(layer) => layer == layer_of(block, layer.within.length)
     :community(:exactly(whole)) => route.communities.items.has(whole)
     :community(:first_half(half)) => any mark in route.communities.items { mark / 65536 == half }
     :via(number) => any hop in route.path { hop.networks().has(number) }
@@ -50,7 +45,7 @@ fn keys_of(condition: Condition) -> List<Key> {
   }
 
   match condition {
-    :block(list) => list.entries.map(entry => Key.block(entry))
+    :block(list) => list.layers.map(layer => Key.block(layer))
     :community(list) => list.patterns.map(pattern => Key.community(pattern))
     :via(numbers) => numbers.map(number => Key.via(number))
     :from(sources) => sources.map(source => Key.from(source))
@@ -65,7 +60,7 @@ fn Part.keys(self, block: Block, route: Attributes) -> List<Key> {
   marks = route.communities.items
   match self {
     :nothing => [:any_route]
-    :outer_block(length) => [:block(entry_for(block, length))]
+    :outer_block(length) => [:block(layer_of(block, length))]
     :communities => marks.map(mark => Key.community(:exactly(mark)))
     :first_halves => marks.map(mark => Key.community(:first_half(u16(mark >> 16))))
     :hops => route.path.flat_map(hop => hop.networks()).map(number => Key.via(number))
