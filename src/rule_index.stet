@@ -70,6 +70,18 @@ fn Part.keys(self, block: Block, route: Attributes) -> List<Key> {
 
 // ## The index
 
+// These three affect only speed. The sample just has to tell a common condition from a rare one.
+// One that a twentieth of the routes meet shows up in 99% of samples of this size, and judging a
+// rule costs no more than trying it on that many routes.
+const sample_size = 100
+
+// A rule with too many keys is tried on every route instead. Filing a key takes memory, and about
+// as long as five tries, so with this many routes for each key it's a clear gain.
+const min_routes_per_key = 20
+
+// This many keys cost next to nothing, so small plans, such as the tests', use the index too.
+const keys_always_filed = 100
+
 pub type RuleIndex {
   pub readonly rules: [Rule],
 
@@ -109,9 +121,7 @@ pub fn RuleIndex.new(rules: [Rule], plan: Table) -> RuleIndex {
   claim identical(result.rules, rules)
 
   sample = sample_of(plan)
-
-  // A rule with more keys than this is quicker to try on every route than to file.
-  max_keys = max(plan.size / 20, 100)
+  max_keys = max(plan.size / min_routes_per_key, keys_always_filed)
   var filed = Map<Key, List<Size>>(), earliest = Map<Part, Size>()
   for at, rule in rules {
     invariant every done in 0..at { can_be_found(filed, done, rules[done]) }
@@ -139,7 +149,7 @@ pub fn RuleIndex.new(rules: [Rule], plan: Table) -> RuleIndex {
 fn sample_of(plan: Table) -> List<(Block, Shared)> {
   if plan.is_empty() { return [] }
   var rng = random.new(0)
-  List.filled_by(100, _ => {
+  List.filled_by(sample_size, _ => {
     at = rng.below(plan.size)
     (plan.key_at(at), plan.value_at(at))
   })
