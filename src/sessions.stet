@@ -121,10 +121,10 @@ pub fn Session.receive(edit self, message: Message) {
 
   match message {
     :open(offer) => {
-      @stage = match @stage {
-        :new | :closed => :half_open
-        :half_open => :established(negotiate(@opens[0], offer))
-        :established(_) => fail Problem.extra_open
+      @stage = match @opens {
+        [] => :half_open
+        [first] => :established(negotiate(first, offer))
+        else => fail Problem.extra_open
       }
 
       @opens.push(offer)
