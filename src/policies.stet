@@ -23,9 +23,18 @@ pub type Decision = withheld | unmatched | rule(Size)
 
 // The table that the neighbor should hold, the blocks that it must not hold, and how many of the
 // plan's routes met each decision.
-pub data Export { table: Table, withheld: List<Block>, counts: Map<Decision, Int> }
+pub data Export {
+  table: Table = Table(),
+  withheld: List<Block> = [],
+  counts: Map<Decision, Int> = Map(),
+}
 
 pub fn Export.count(self, decision: Decision) -> Int { @counts.get(decision) else 0 }
+
+fn Export.record(edit self, block: Block, decision: Decision) {
+  @counts.increment(decision)
+  if decision is :withheld { @withheld.push(block) }
+}
 
 // RFC 1997.
 const no_export: u32 = 0xffff_ff01
@@ -47,7 +56,7 @@ pub spec fn must_withhold(route: Attributes, neighbor: Neighbor) -> Bool {
   }
 }
 
-// `export` comes to the same decisions by an index of the rules.
+// What it means to decide a route. `decide_by` is the code that does it.
 spec fn Policy.decide(self, block: Block, route: Attributes) -> Decision {
   claim (result is :withheld) == must_withhold(route, @neighbor)
   claim match result {
@@ -63,6 +72,15 @@ spec fn Policy.decide(self, block: Block, route: Attributes) -> Decision {
   if first is some(at) { :rule(at) } else { :unmatched }
 }
 
+// This and `OutcomeCache.outcome` run for every route, and are measurably quicker inline.
+inline fn Policy.decide_by(self, index: RuleIndex, block: Block, route: Attributes) -> Decision {
+  proved require identical(index.rules, @rules)
+  claim result == @decide(block, route)
+
+  if is_withheld(route, @neighbor) { return :withheld }
+  if index.first_match(block, route) is some(at) { :rule(at) } else { :unmatched }
+}
+
 // Returns what a rule makes of a route that it has decided, or none if it rejects it.
 fn Policy.outcome(self, at: Size, route: Shared) -> Shared? {
   proved require at < @rules.size
@@ -73,6 +91,21 @@ fn Policy.outcome(self, at: Size, route: Shared) -> Shared? {
 
   :accept(actions) = @rules[at].verdict else return none
   Frozen.of(rewrites.rewritten(route.value, @neighbor, actions))
+}
+
+// Each rule rewrites a set of attributes once, so that its blocks still share one copy.
+type OutcomeCache { saved: Map<(Size, Shared), Shared?> = Map() }
+
+spec fn OutcomeCache.is_right(self, policy: Policy) -> Bool {
+  every key, saved in @saved {
+    key.0 < policy.rules.size and saved == policy.outcome(key.0, key.1)
+  }
+}
+
+inline fn OutcomeCache.outcome(edit self, policy: Policy, at: Size, route: Shared) -> Shared? {
+  proved require at < policy.rules.size
+
+  @saved.get_or_insert_by((at, route), () => policy.outcome(at, route))
 }
 
 // What the neighbor should hold for a block.
@@ -111,42 +144,28 @@ pub fn export(policy: Policy, plan: Table) -> Export {
   }
 
   index = RuleIndex(policy.rules, plan)
-  var table = Table(), withheld = List<Block>(), counts = Map<Decision, Int>()
-
-  // Each rule rewrites a set of attributes once, so that its blocks still share one copy.
-  var outcomes = Map<(Size, Shared), Shared?>()
+  var cache = OutcomeCache {}, exported = Export {}
   for block, route in plan {
-    invariant every key, saved in outcomes {
-      key.0 < policy.rules.size and saved == policy.outcome(key.0, key.1)
+    invariant cache.is_right(policy)
+    invariant every each: Block {
+      exported.table.get(each) == if _rest.has(each) { none } else { told(policy, plan, each) }
     }
 
     invariant every each: Block {
-      table.get(each) == if _rest.has(each) { none } else { told(policy, plan, each) }
-    }
-
-    invariant every each: Block {
-      withheld.has(each) == (not _rest.has(each) and withholds(policy, plan, each))
+      exported.withheld.has(each) == (not _rest.has(each) and withholds(policy, plan, each))
     }
 
     invariant every counted: Decision {
-      (counts.get(counted) else 0) + times_decided(policy, _rest.entry_list(), counted)
+      exported.count(counted) + times_decided(policy, _rest.entry_list(), counted)
         == times_decided(policy, plan.entry_list(), counted)
     }
 
-    decision: Decision = if is_withheld(route.value, policy.neighbor) {
-      :withheld
-    } else if index.first_match(block, route.value) is some(first) {
-      :rule(first)
-    } else {
-      :unmatched
+    decision = policy.decide_by(index, block, route.value)
+    exported.record(block, decision)
+    if decision is :rule(at) and cache.outcome(policy, at, route) is some(sent) {
+      exported.table[block] = sent
     }
-
-    counts.increment(decision)
-    if decision is :withheld { withheld.push(block) }
-    :rule(at) = decision else continue
-    outcome = outcomes.get_or_insert_by((at, route), () => policy.outcome(at, route))
-    if outcome is some(sent) { table[block] = sent }
   }
 
-  Export { table, withheld, counts }
+  exported
 }
