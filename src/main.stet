@@ -9,13 +9,13 @@ import ./blocks { Block }
 import ./decode
 import ./encode { Draft }
 import ./leaving
+import ./neighbors { agrees_with, joins_two_networks }
 import ./policies { Policy }
 import ./policy_text
 import ./repack
-import ./rewrites { Neighbor }
 import ./route_text
 import ./routes { Table }
-import ./sessions { Offer, Session, Terms }
+import ./sessions { Session, Terms }
 
 // Nothing is saved or printed once a reader has found damage.
 spec fn is_undamaged() -> Bool {
@@ -119,34 +119,6 @@ fn parse_leave(lists: [Text]) -> BlockList? {
   )
 }
 
-// Both OPENs are saved ones, and their networks differ.
-spec fn joins_two_networks(opens: [Offer]) -> Bool {
-  opens is [first, second]
-    and first.router is some(one)
-    and second.router is some(other)
-    and one.network != other.network
-}
-
-// An internal session stays in one network, and just one end of an external one is ours.
-spec fn agrees_with(neighbor: Neighbor, opens: [Offer]) -> Bool {
-  match neighbor {
-    :internal => not joins_two_networks(opens)
-    :external(ours) => opens.any(offer => offer.router is none)
-      or opens.count(offer => offer.router?.network == u32(ours)) == 1
-  }
-}
-
-fn check_neighbor(policy: cli.FileOrDash, neighbor: Neighbor, session: Session) {
-  claim if session.opens.size == 2 { succeeds == agrees_with(neighbor, session.opens) }
-
-  if session.networks() is some((first, second)) and not neighbor.suits(first, second) {
-    fail Refusal {
-      reason: "{policy.text()}: its first line doesn't suit the session, "
-        + "whose OPENs are from {first} and {second}",
-    }
-  }
-}
-
 // Returns the table that the plan and any policy ask for, the blocks that the policy withholds, and
 // its report.
 fn read_wanted(options: Diff, session: Session) -> (Table, List<Block>, Text) {
@@ -159,7 +131,10 @@ fn read_wanted(options: Diff, session: Session) -> (Table, List<Block>, Text) {
 
   file = options.policy else return (plan, [], "")
   policy = read_policy(file)
-  check_neighbor(file, policy.neighbor, session)
+  neighbors.check_opens(policy.neighbor, session.opens) catch e {
+    fail Refusal { reason: "{file.text()}: {e}" }
+  }
+
   export = policies.export(policy, plan)
   if export.table.is_empty() and not options.allow_empty_plan {
     fail Refusal { reason: "{file.text()}: it accepts no routes; see --allow-empty-plan" }

@@ -1,7 +1,8 @@
 // Export policies, which turn a plan into the table that one neighbor should hold.
 import ./attributes { Attributes }
 import ./blocks { Block }
-import ./rewrites { Neighbor, may_leave }
+import ./neighbors { Neighbor }
+import ./rewrites { may_leave }
 import ./routes { Shared, Table }
 import ./rule_index { RuleIndex }
 import ./rules { Rule }

@@ -3,8 +3,9 @@ import ./attribute_text { parse_community }
 import ./block_lists { BlockList }
 import ./blocks { parse_address }
 import ./conditions { CommunityList, CommunityPattern, Condition, Source }
+import ./neighbors { Neighbor, Network }
 import ./policies { Export, Policy }
-import ./rewrites { Actions, Neighbor, Network }
+import ./rewrites { Actions }
 import ./rules { Rule, Verdict }
 import ./syntax { Mistake, each_line, each_setting, parse_list, parse_u32 }
 

@@ -1,19 +1,8 @@
 // How an accepted route is changed before it's sent.
 import ./attributes { Attributes, Hop, Members, Opaque, Others, optional_flag }
 import ./conditions { CommunityList, is_listed }
+import ./neighbors { Neighbor, Network }
 import ./wire
-
-// An external neighbor is outside our network, whose number it holds.
-pub type Neighbor = internal | external(Network)
-pub type Network = u32 where it != 0
-
-// Says whether a session between these networks can be with such a neighbor. Either may be ours.
-pub fn Neighbor.suits(self, first: u32, second: u32) -> Bool {
-  match self {
-    :internal => first == second
-    :external(ours) => first != second and (first == ours or second == ours)
-  }
-}
 
 pub data Actions {
   next_hop: u32? = none,

@@ -2,7 +2,8 @@
 import ./attributes { Attributes }
 import ./blocks { Block }
 import ./conditions { Condition }
-import ./rewrites { Actions, Neighbor }
+import ./neighbors { Neighbor }
+import ./rewrites { Actions }
 
 pub data Rule { line: Int, conditions: List<Condition>, verdict: Verdict }
 

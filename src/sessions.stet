@@ -155,9 +155,3 @@ pub fn Session.terms(self) -> Terms {
     :closed => fail Problem.closed
   }
 }
-
-// Returns the numbers in the two OPENs, or none if either is missing or made up.
-pub fn Session.networks(self) -> (u32, u32)? {
-  [first, second] = @opens else return none
-  (try first.router?.network, try second.router?.network)
-}
