@@ -1,4 +1,4 @@
-// The repack command. Only this module touches files and streams.
+// The repack command. Only this module and file_checks touch files and streams.
 must only panic explicitly
 
 import cli
@@ -8,6 +8,7 @@ import ./block_lists { BlockList }
 import ./blocks { Block }
 import ./decode
 import ./encode { Draft }
+import ./file_checks { Files }
 import ./leaving
 import ./neighbors { agrees_with, joins_two_networks }
 import ./policies { Policy }
@@ -28,7 +29,7 @@ spec fn is_undamaged() -> Bool {
 
 claim before io.with_stdout(_) { is_undamaged() }
 claim before io.save_or_print(_, _) { is_undamaged() }
-claim before read_input(_) { check_files returned _ }
+claim before read_input(_) { file_checks.check returned _ }
 claim never uses files except [files.read, save]
 claim never uses save except [diff]
 claim never uses Stdout except [io.with_stdout, save, cli.read, cli.report]
@@ -87,7 +88,7 @@ fn read_session(files: SessionFiles) -> (Session, Terms) {
 }
 
 fn print_table(files: SessionFiles) {
-  check_files(files, plan_and_policy: [], out: none)
+  file_checks.check(Files { session: files })
   (session, terms) = read_session(files)
   io.with_stdout(add => {
     add("# {session.table.size.with_noun("route", "routes")}; {terms}\n")
@@ -142,43 +143,6 @@ fn read_wanted(options: Diff, session: Session) -> (Table, List<Block>, Text) {
 
   report = policy_text.report(policy, export)
   (take export.table, take export.withheld, report)
-}
-
-// Says which file or pipe an input is, however it was named.
-fn stat_of(input: cli.FileOrDash) -> io.Stat? { io.stat(input.path() else "/dev/stdin") }
-
-fn check_files(session: [cli.FileOrDash], plan_and_policy: [cli.FileOrDash], out: Path?) {
-  inputs = session + plan_and_policy
-
-  // A second read of standard input or a pipe would find it empty.
-  if inputs.count(input => input.path() is none) > 1 {
-    fail cli.invalid("repack", "only one input can be -")
-  }
-
-  stats = inputs.filter_map(stat_of)
-  pipes = stats.filter(stat => stat.kind == :pipe)
-  if pipes.any(pipe => pipes.count(other => other.is_same_file(pipe)) > 1) {
-    fail cli.invalid("repack", "a pipe can be only one of the inputs")
-  }
-
-  // A terminal or a socket may be both standard input and the output, and loses nothing by it.
-  if out is some(path) and io.stat(path) is some(written) {
-    if written.kind is not :char_device | :socket
-        and stats.any(stat => stat.is_same_file(written)) {
-      fail cli.invalid("repack", "--out is one of the inputs")
-    }
-  }
-
-  // A session can be appended to, but an empty file may be one that the shell's > has just emptied.
-  if io.stat("/dev/stdout") is some(printed) and printed.kind == :file {
-    if plan_and_policy.filter_map(stat_of).any(stat => stat.is_same_file(printed)) {
-      fail cli.invalid("repack", "standard output is the plan or the policy")
-    }
-
-    if printed.size == 0 and stats.any(stat => stat.is_same_file(printed)) {
-      fail cli.invalid("repack", "standard output is a session file that's empty, or was emptied")
-    }
-  }
 }
 
 // The goal is the wanted table, except that a listed block that isn't withheld is as it's held.
@@ -298,9 +262,12 @@ fn diff(files: SessionFiles, options: Diff) {
   }
 
   leave = parse_leave(options.leave)
-  var plan_and_policy: List<cli.FileOrDash> = [options.plan]
-  if options.policy is some(file) { plan_and_policy.push(file) }
-  check_files(files, plan_and_policy, options.out?.path())
+  file_checks.check(Files {
+    session: files,
+    plan: options.plan,
+    policy: options.policy,
+    out: options.out?.path(),
+  })
 
   (session, terms) = read_session(files)
   (wanted, withheld, report) = read_wanted(options, session)
