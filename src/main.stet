@@ -1,4 +1,4 @@
-// The repack command. Only this module and file_checks touch files and streams.
+// The repack command. Only this module writes, and only inputs and file_checks look at other files.
 must only panic explicitly
 
 import cli
@@ -9,6 +9,7 @@ import ./blocks { Block }
 import ./decode
 import ./encode { Draft }
 import ./file_checks { Files }
+import ./inputs { Refusal, read_plan, read_policy, read_session }
 import ./leaving
 import ./neighbors { agrees_with, joins_two_networks }
 import ./policies { Policy }
@@ -16,7 +17,6 @@ import ./policy_text
 import ./repack
 import ./route_text
 import ./routes { Table }
-import ./sessions { Session, Terms }
 
 // Nothing is saved or printed once a reader has found damage.
 spec fn is_undamaged() -> Bool {
@@ -29,7 +29,7 @@ spec fn is_undamaged() -> Bool {
 
 claim before io.with_stdout(_) { is_undamaged() }
 claim before io.save_or_print(_, _) { is_undamaged() }
-claim before read_input(_) { file_checks.check returned _ }
+claim before inputs.read_input(_) { file_checks.check returned _ }
 claim never uses files except [files.read, save]
 claim never uses save except [diff]
 claim never uses Stdout except [io.with_stdout, save, cli.read, cli.report]
@@ -57,36 +57,6 @@ type SessionFiles = List<cli.FileOrDash> where it.size > 0
 Options is cli.Cli { command as "COMMAND" }
 Diff is cli.Cli { leave as "--leave LIST", out as "-o --out" }
 
-// A file was read, but what it says can't be used.
-data Refusal { reason: Text }
-
-Refusal is Shown {
-  fn text(self) -> Text { @reason }
-}
-
-fn read_input(file: cli.FileOrDash) -> List<u8> { io.reader_or_stdin(file.path()).read_all() }
-
-// A saved session begins with a byte that's never part of UTF-8 text.
-fn play(edit session: Session, contents: [u8]) {
-  if contents.first() == decode.marker[0] {
-    decode.play(edit session, contents)
-  } else {
-    text = contents.utf8() else fail Refusal { reason: "it's neither BGP messages nor text" }
-    route_text.play(edit session, text)
-  }
-}
-
-fn read_session(files: SessionFiles) -> (Session, Terms) {
-  var session = Session()
-  for file in files {
-    contents = read_input(file)
-    play(edit session, contents) catch e { fail Refusal { reason: "{file.text()}: {e}" } }
-  }
-
-  terms = session.terms() catch problem { fail Refusal { reason: problem.message } }
-  (session, terms)
-}
-
 fn print_table(files: SessionFiles) {
   file_checks.check(Files { session: files })
   (session, terms) = read_session(files)
@@ -94,21 +64,6 @@ fn print_table(files: SessionFiles) {
     add("# {session.table.size.with_noun("route", "routes")}; {terms}\n")
     route_text.print_table(session.table, add)
   })
-}
-
-fn read_text(file: cli.FileOrDash) -> Text {
-  read_input(file).into_text() else fail Refusal { reason: "{file.text()}: it isn't text" }
-}
-
-fn read_plan(file: cli.FileOrDash) -> Table {
-  text = read_text(file)
-  route_text.parse_table(text) catch e { fail Refusal { reason: "{file.text()}: {e}" } }
-}
-
-fn read_policy(file: cli.FileOrDash) -> Policy {
-  text = read_text(file)
-  found = policy_text.parse(text) catch e { fail Refusal { reason: "{file.text()}: {e}" } }
-  found else fail Refusal { reason: "{file.text()}: it has no `internal` or `external N` line" }
 }
 
 // Every `--leave` counts, since dropping one would withdraw the routes that it was meant to keep.
@@ -120,29 +75,21 @@ fn parse_leave(lists: [Text]) -> BlockList? {
   )
 }
 
-// Returns the table that the plan and any policy ask for, the blocks that the policy withholds, and
-// its report.
-fn read_wanted(options: Diff, session: Session) -> (Table, List<Block>, Text) {
-  plan = read_plan(options.plan)
+// What the plan and any policy ask for, before `--leave` applies.
+data Wanted { table: Table, withheld: List<Block> = [], report: Text = "" }
 
-  // A program that fails while piping in a plan leaves an empty one.
-  if plan.is_empty() and not options.allow_empty_plan {
-    fail Refusal { reason: "{options.plan.text()}: it has no routes; see --allow-empty-plan" }
-  }
-
-  file = options.policy else return (plan, [], "")
-  policy = read_policy(file)
-  neighbors.check_opens(policy.neighbor, session.opens) catch e {
-    fail Refusal { reason: "{file.text()}: {e}" }
-  }
-
+// It takes the plan, so that its memory is free before the messages are made.
+fn apply_policy(policy: Policy, take plan: Table) -> Wanted {
   export = policies.export(policy, plan)
-  if export.table.is_empty() and not options.allow_empty_plan {
-    fail Refusal { reason: "{file.text()}: it accepts no routes; see --allow-empty-plan" }
-  }
-
   report = policy_text.report(policy, export)
-  (take export.table, take export.withheld, report)
+  Wanted { table: take export.table, withheld: take export.withheld, report }
+}
+
+// An empty table would withdraw everything, and it's what a failed program leaves in a pipe.
+fn Diff.refuse_if_empty(self, table: Table, source: cli.FileOrDash, reason: Str) {
+  if table.is_empty() and not @allow_empty_plan {
+    fail Refusal.of_file(source, "{reason}; see --allow-empty-plan")
+  }
 }
 
 // The goal is the wanted table, except that a listed block that isn't withheld is as it's held.
@@ -270,21 +217,30 @@ fn diff(files: SessionFiles, options: Diff) {
   })
 
   (session, terms) = read_session(files)
-  (wanted, withheld, report) = read_wanted(options, session)
-  planned = if leave is some(left) {
-    leaving.goal(wanted, session.table, left, withheld)
+  plan = read_plan(options.plan)
+  options.refuse_if_empty(plan, options.plan, "it has no routes")
+  wanted = if options.policy is some(file) {
+    accepted = apply_policy(read_policy(file, session), plan)
+    options.refuse_if_empty(accepted.table, file, "it accepts no routes")
+    accepted
   } else {
-    wanted
+    Wanted { table: plan }
   }
 
-  drafts = repack.messages(session.table, planned, terms, options.as4_path) catch e {
+  goal = if leave is some(left) {
+    leaving.goal(take wanted.table, session.table, left, wanted.withheld)
+  } else {
+    take wanted.table
+  }
+
+  drafts = repack.messages(session.table, goal, terms, options.as4_path) catch e {
     fail Refusal { reason: "{e}" }
   }
 
-  stream = repack.checked_bytes(drafts, session, planned)
+  stream = repack.checked_bytes(drafts, session, goal)
   if options.out is some(out) { save(out, stream) } else { list(drafts) }
 
-  io.print_error("{report}{summary(drafts, planned, stream.size)}; {terms}")
+  io.print_error("{wanted.report}{summary(drafts, goal, stream.size)}; {terms}")
 }
 
 fn save(out: cli.FileOrDash, stream: [u8]) { io.save_or_print(out.path(), add => add(stream)) }
@@ -297,10 +253,10 @@ fn list(drafts: [Draft]) {
   )
 }
 
-fn summary(drafts: [Draft], planned: Table, bytes: Size) -> Text {
+fn summary(drafts: [Draft], goal: Table, bytes: Size) -> Text {
   announced = drafts.flat_map(draft => draft.announced).size
   withdrawn = drafts.flat_map(draft => draft.withdrawn).size
-  unchanged = planned.size - announced
+  unchanged = goal.size - announced
   "{announced.with_commas()} announced, {withdrawn.with_commas()} withdrawn, "
     + "{unchanged.with_commas()} unchanged: "
     + "{drafts.size.with_noun("message", "messages")}, {bytes.with_commas()} bytes"

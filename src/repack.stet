@@ -110,6 +110,15 @@ pub fn messages(
     }
   }
 
+  // So what's announced is always a planned route that the neighbor doesn't hold.
+  claim if succeeds {
+    every draft in result {
+      every block in draft.announced {
+        draft.attributes is some(sent) and planned.get(block) == sent and current.get(block) != sent
+      }
+    }
+  }
+
   // No block is withdrawn while its replacement may be still to come.
   claim if succeeds { announces_first(result) }
 
