@@ -33,6 +33,10 @@ fn play(edit session: Session, contents: [u8]) {
 }
 
 pub fn read_session(files: [cli.FileOrDash]) -> (Session, Terms) {
+  claim if succeeds {
+    result.0.stage == :established(result.1) and result.0.opens.size == 2
+  }
+
   var session = Session()
   for file in files {
     contents = read_input(file)

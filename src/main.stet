@@ -1,6 +1,8 @@
 // The repack command. Only this module writes, and only inputs and file_checks look at other files.
 must only panic explicitly
 
+part main_claims
+
 import cli
 import io
 import system
@@ -17,19 +19,16 @@ import ./policy_text
 import ./repack
 import ./route_text
 import ./routes { Table }
+import ./sessions { Session, Terms }
 
 // Nothing is saved or printed once a reader has found damage.
-spec fn is_undamaged() -> Bool {
-  decode.play never failed
-    and route_text.play never failed
-    and route_text.parse_table never failed
-    and policy_text.parse never failed
-    and io.Reader.read_all never failed
-}
-
 claim before io.with_stdout(_) { is_undamaged() }
 claim before io.save_or_print(_, _) { is_undamaged() }
+
+// Nothing is read until the files have been checked.
 claim before inputs.read_input(_) { file_checks.check returned _ }
+
+// There's no other way to write.
 claim never uses files except [files.read, save]
 claim never uses save except [diff]
 claim never uses Stdout except [io.with_stdout, save, cli.read, cli.report]
@@ -92,111 +91,26 @@ fn Diff.refuse_if_empty(self, table: Table, source: cli.FileOrDash, reason: Str)
   }
 }
 
-// The goal is the wanted table, except that a listed block that isn't withheld is as it's held.
-spec fn is_goal(
-  goal: Table,
-  wanted: Table,
-  held: Table,
-  leave: BlockList?,
-  withheld: [Block],
-) -> Bool {
-  left = leave else return identical(goal, wanted)
-  every block: Block {
-    goal.get(block)
-      == if left.has(block) and not withheld.has(block) {
-        held.get(block)
-      } else {
-        wanted.get(block)
-      }
-  }
-}
-
 fn diff(files: SessionFiles, options: Diff) {
-  // The messages go from the session that was read, on its terms.
-  claim before repack.messages(from, _, sent_terms, allows_as4_path) {
-    last read_session returned (opened, _)
-      and identical(from, opened.table)
-      and opened.stage == :established(sent_terms)
+  // The messages go from the session that was read to the goal that the options ask for. The terms
+  // in these claims are defined in src/main_claims.stet.
+  claim before repack.messages(held, to, sent_terms, allows_as4_path) {
+    starts_from_session(held, sent_terms)
       and allows_as4_path == options.as4_path
-  }
-
-  // They go to the plan that was read, or to what the policy that was read makes of it, apart
-  // from the blocks that are left.
-  claim before repack.messages(held, to, _, _) {
-    last parse_leave(lists) returned leave
-      and lists == options.leave
-      and (leave is none) == options.leave.is_empty()
-      and last read_plan returned plan
       and if options.policy is none {
-        is_goal(to, plan, held, leave, [])
+        aims_at_plan(options, held, to)
       } else {
-        last read_policy returned policy
-          and last policies.export(applied, given) returned export
-          and identical(applied, policy)
-          and identical(given, plan)
-          and is_goal(to, export.table, held, leave, export.withheld)
+        aims_at_export(options, held, to)
+          and has_nothing_withheld(to)
+          and policy_agrees_with_opens()
       }
   }
 
-  // An empty plan or result withdraws nothing unless the user asked for that, whatever is left.
-  claim before repack.messages(_, _, _, _) {
-    options.allow_empty_plan
-      or if options.policy is none {
-        last read_plan returned plan and not plan.is_empty()
-      } else {
-        last policies.export returned export and not export.table.is_empty()
-      }
-  }
-
-  // The neighbor never ends up with a withheld route, even for a block that's left.
-  claim before repack.messages(_, to, _, _) {
-    if options.policy is not none {
-      last read_plan returned plan
-        and last read_policy returned policy
-        and every block, _ in to { not policies.withholds(policy, plan, block) }
-    }
-  }
-
-  claim before repack.checked_bytes(checked, start, goal) {
-    last repack.messages(_, to, _, _) returned chosen
-      and identical(checked, chosen)
-      and identical(goal, to)
-      and last read_session returned (opened, _)
-      and identical(start, opened)
-  }
-
-  // A withheld route is never announced, and an external neighbor is told nothing internal.
-  claim before repack.checked_bytes(checked, _, _) {
-    if options.policy is not none {
-      last read_plan returned plan and last read_policy returned policy and every draft in checked {
-        every block in draft.announced {
-          draft.attributes is some(sent) and policies.is_safe(block, sent, policy, plan)
-        }
-      }
-    }
-  }
-
-  // No message is written under a policy that the saved OPENs contradict.
-  claim before repack.messages(_, _, _, _) {
-    if options.policy is not none {
-      last read_policy returned policy
-        and last read_session returned (opened, _)
-        and agrees_with(policy.neighbor, opened.opens)
-    }
-  }
-
-  // Whatever a policy says, it tells another network no no-export route and no `local-pref`.
+  // Those same messages are then checked, and under a policy they leak nothing.
+  claim before repack.checked_bytes(checked, start, to) { were_chosen(checked, start, to) }
+  claim before repack.checked_bytes(checked, _, _) { announce_only_safe_routes(checked) }
   claim before repack.checked_bytes(checked, start, _) {
-    if options.policy is not none and joins_two_networks(start.opens) {
-      last read_plan returned plan and every draft in checked {
-        every block in draft.announced {
-          plan.get(block) is some(route)
-            and not route.value.communities.items.has(0xffff_ff01)
-            and draft.attributes is some(sent)
-            and sent.value.local_pref is none
-        }
-      }
-    }
+    keep_internal_routes_inside(checked, start)
   }
 
   // Only what was checked is saved or listed.
