@@ -7,26 +7,13 @@ import itertools
 import os
 import subprocess
 
+from helpers import read, run, write
+
 SESSION = b"open\nopen\nannounce 10.0.0.0/8 next-hop=192.0.2.1 path=64500\n"
 PLAN = b"11.0.0.0/8 next-hop=192.0.2.1 path=64500\n"
 POLICY = b"internal\naccept\n"
 STDIN_NAMES = ["-", "/dev/stdin", "/dev/fd/0", "stdin-link"]
 FILE_NAMES = ["input", os.path.abspath("input"), "soft", "hard"]
-
-
-def run(command, stdout=subprocess.PIPE, **options):
-    words = [os.environ["PROGRAM"], *command.split()]
-    return subprocess.run(words, stdout=stdout, stderr=subprocess.PIPE, timeout=60, **options)
-
-
-def write(name, contents):
-    with open(name, "wb") as file:
-        file.write(contents)
-
-
-def read(name):
-    with open(name, "rb") as file:
-        return file.read()
 
 
 def pipe_of(contents):

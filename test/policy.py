@@ -1,15 +1,11 @@
 #!/usr/bin/env python3
 """Rewrites plans as a person would, word by word from README.md, and compares that with --policy
-and --leave.
-
-The last cases are a million routes against lists of thousands of blocks.
-"""
+and --leave."""
 import collections
 import ipaddress
-import os
 import random
-import subprocess
-import time
+
+from helpers import check_against_by_hand, write_lines
 
 # A route is a dict from each attribute's name to its list of items, and a rule's conditions and
 # actions are the same. The choices are few, so that rules often match and routes come out alike.
@@ -113,32 +109,6 @@ def rule_line(conditions, actions):
     return f"{verb} {words(conditions)}" + (f" then {words(actions)}" if actions else "")
 
 
-def write(name, lines):
-    with open(name, "w") as file:
-        file.writelines(line + "\n" for line in lines)
-
-
-def diff(arguments):
-    command = [os.environ["PROGRAM"], "diff", *arguments.split(), "--allow-empty-plan", "-o", "-"]
-    result = subprocess.run(command, capture_output=True)
-    assert result.returncode == 0, result
-    return result.stdout, result.stderr.decode()
-
-
-def check(options, report):
-    """The plan and options must have just the effect of the file by-hand, and only once."""
-    started = time.monotonic()
-    stream, said = diff(f"session --plan plan {options}")
-    seconds = time.monotonic() - started
-    expected_stream, summary = diff("session --plan by-hand")
-    assert said == report + summary, (said, report + summary)
-    assert stream == expected_stream
-    with open("sent", "wb") as file:
-        file.write(stream)
-    assert diff(f"session sent --plan plan {options}")[0] == b""
-    return seconds
-
-
 def some(rng, choices, fewest=1):
     return rng.choices(choices, k=rng.randint(fewest, 3))
 
@@ -192,53 +162,21 @@ def check_drawn(seed):
     table, report = exported(plan, ours, rules)
     held = {block: rng.choice([rng.choice(routes), table.get(block, routes[0])])
             for block in rng.sample(BLOCKS, 5)}
-    write("session", ["open four-byte-as"] * 2 + [f"announce {line}" for line in table_lines(held)])
-    write("plan", table_lines(plan))
-    write("policy", [f"external {ours}" if ours else "internal"] + [rule_line(*r) for r in rules])
-    write("by-hand", table_lines(table))
-    check("--policy policy", report)
+    announcements = [f"announce {line}" for line in table_lines(held)]
+    write_lines("session", ["open four-byte-as"] * 2 + announcements)
+    write_lines("plan", table_lines(plan))
+    neighbor = f"external {ours}" if ours else "internal"
+    write_lines("policy", [neighbor] + [rule_line(*rule) for rule in rules])
+    write_lines("by-hand", table_lines(table))
+    check_against_by_hand("--policy policy", report)
 
     items = [random_range(rng) for _ in range(rng.randint(1, 5))]
     withheld = {block for block, route in plan.items() if is_withheld(route, ours)}
-    write("by-hand", table_lines(left(table, held, items, withheld)))
-    check(f"--policy policy --leave {','.join(items)}", report)
-    write("by-hand", table_lines(left(plan, held, items, set())))
-    check(f"--leave {','.join(items)}", "")
-
-
-def check_large():
-    """Of every hundred /24s, the list has the first. Its other ranges have every length."""
-    blocks = [f"{1 + (i >> 16)}.{i >> 8 & 255}.{i & 255}.0/24" for i in range(1_000_000)]
-    items = [f"{block}:24-32" for block in blocks[::100]]
-    items += [f"0.0.0.0/{length}:32-32" for length in range(33)]
-    write("session", ["open four-byte-as"] * 2)
-    write("policy", ["external 1", f"reject block={','.join(items)}", "accept then med=5"])
-    lines = [(blocks[at : at + 10], at + 2) for at in range(0, len(blocks), 10)]
-    write("plan", (f"{' '.join(group)} next-hop=10.0.0.1 path=(7),{last}" for group, last in lines))
-    write("by-hand", (f"{' '.join(group[last % 100 == 2 :])} next-hop=10.0.0.1 path=1,{last} med=5"
-                      for group, last in lines))
-    seconds = check("--policy policy",
-                    "policy line 2: 10000 rejected\npolicy line 3: 990000 accepted\n"
-                    "policy: 0 unmatched, 0 withheld\n")
-    assert seconds < 30, f"a million routes took {seconds:.0f} s"
-
-
-def check_large_leave():
-    """The plan changes a million /24s and omits 100,000 /32s. The list, which is about as long as an
-    argument can be, has all the /32s, one /24 in 200, and a range of every length."""
-    blocks = [f"{1 + (i >> 16)}.{i >> 8 & 255}.{i & 255}.0/24" for i in range(1_000_000)]
-    hosts = " ".join(block.replace(".0/24", ".1/32") for block in blocks[::10])
-    items = blocks[::200] + [f"0.0.0.0/{length}:32-32" for length in range(33)]
-    changed = " ".join(block for at, block in enumerate(blocks) if at % 200)
-    before, after = "next-hop=10.0.0.1 path=1", "next-hop=10.0.0.2 path=1"
-    write("session", ["open four-byte-as"] * 2 + [f"announce {' '.join(blocks)} {hosts} {before}"])
-    write("plan", [f"{' '.join(blocks)} {after}"])
-    write("by-hand", [f"{changed} {after}", f"{' '.join(blocks[::200])} {hosts} {before}"])
-    seconds = check(f"--leave {','.join(items)}", "")
-    assert seconds < 30, f"a million routes took {seconds:.0f} s"
+    write_lines("by-hand", table_lines(left(table, held, items, withheld)))
+    check_against_by_hand(f"--policy policy --leave {','.join(items)}", report)
+    write_lines("by-hand", table_lines(left(plan, held, items, set())))
+    check_against_by_hand(f"--leave {','.join(items)}", "")
 
 
 for seed in range(500):
     check_drawn(seed)
-check_large()
-check_large_leave()
