@@ -1,7 +1,9 @@
 #!/usr/bin/env python3
-"""Gives the built program one pipe or file under two names, in every pair of roles.
+"""Gives the built program one pipe or file in two roles, by every name: as two inputs, as an input
+and --out, or as an input and standard output that's redirected with >, >> or 1<>.
 
-The simulated machine has no other names for standard input, so these cases need a real one.
+The simulated machine has no redirection and no other names for standard input, so these cases need
+a real one.
 """
 import itertools
 import os
@@ -44,6 +46,9 @@ def a_pipe_is_never_two_inputs():
         twin = os.dup(pipe)
         result = run(command.format(f"/dev/fd/{pipe}", f"/dev/fd/{twin}"), pass_fds=[pipe, twin])
         assert is_refused(result), result
+
+    result = run("diff - --plan /dev/stdin", input=SESSION)
+    assert b"a pipe can be only one of the inputs" in result.stderr, result
 
 
 def two_pipes_are_read_as_files_are():
@@ -121,6 +126,28 @@ def only_a_session_with_contents_can_be_standard_output():
                 assert (after, read("saved")) == (before, b"old"), (mode, result)
 
 
+def saved_messages_can_be_appended_to_but_not_replaced():
+    """This is the use that README.md describes, with a file of BGP bytes."""
+    later = b"12.0.0.0/8 next-hop=192.0.2.1 path=64500 origin=igp\n"
+    write("later", later)
+    run("diff session --plan plan -o sent", check=True)
+    diff, table = "diff session sent --plan later -o -", "table session sent"
+    with open("sent", "a") as stdout:
+        run(diff, stdout=stdout, check=True)
+    assert run(table, check=True).stdout.splitlines(keepends=True)[1:] == [later]
+
+    # With >, the file is emptied before the program can read it.
+    for command in [diff, table]:
+        with open("sent", "w") as stdout:
+            result = run(command, stdout=stdout)
+        assert (result.returncode, read("sent")) == (2, b""), result
+    run(table, check=True)
+
+    with open("later", "a") as stdout:
+        result = run("diff session --plan later -o -", stdout=stdout)
+    assert (result.returncode, read("later")) == (2, later), result
+
+
 def standard_output_may_be_a_device_that_is_read():
     command = "diff session /dev/null --plan - --allow-empty-plan"
     run(command, stdin=subprocess.DEVNULL, stdout=subprocess.DEVNULL, check=True)
@@ -154,3 +181,4 @@ any_other_output_is_written()
 an_input_is_never_overwritten()
 standard_output_may_be_a_device_that_is_read()
 only_a_session_with_contents_can_be_standard_output()
+saved_messages_can_be_appended_to_but_not_replaced()
