@@ -22,58 +22,46 @@
 13. No message is written under a policy that the session's saved OPENs contradict.
 
 ## Other rules
-- `--as4-path` has to be asked for. Without it, no four-byte number travels in AS4_PATH.
-- A session holds both sides' OPENs, and only the UPDATEs that were sent to the neighbor. BGP messages
-  don't name their sender, so one that went the other way can't be noticed.
-- A session is refused for any IPv6 UPDATE, even an end-of-table marker, or for a message of over 4096
-  bytes unless both sides offered extended messages.
-- A table is what the neighbor was told, before its own policy. Nothing checks for loops, a reachable
-  next hop or, without `--policy`, whether LOCAL_PREF suits the session.
+
+### Sessions
+- A malformed message refuses the whole session, where a router might only drop the route (RFC 7606).
+  So does any IPv6 UPDATE, even an end-of-table marker.
+- An OPEN isn't refused for its hold time, or for a network number or an identifier of 0. If it has
+  two four-byte capabilities, the last gives its number.
+- A session is refused if its two OPENs come from the same router.
+- Two new OPENs may follow a NOTIFICATION, and a session that's left closed is refused.
+- If one UPDATE both withdraws and announces a block, it's announced.
+- A made-up session's lines have no size limit, and may have four-byte numbers whatever was offered,
+  as if they had come in AS4_PATH.
+
+### Routes and messages
+- A table is what the neighbor was told, before its own policy. Nothing checks for loops or a reachable
+  next hop. No route needs a `local-pref`, even under `internal`, and without `--policy` any may have one.
 - These don't make a route differ: the order of attributes, how a path is cut into sequences, the
   order or repeats of communities or of a set's members, bits past a block's length in a message, and
   the Partial flag of an attribute that has a name in a plan. That flag is written as 0.
-- Rule 3 is about a path and an aggregator. Numbers inside communities or `others` are sent as written.
 - A missing MED differs from a MED of 0. An attribute in `others` is compared by its flags and bytes.
-- A malformed message refuses the whole session, where a router might only drop the route (RFC 7606).
-- An OPEN isn't refused for its hold time, or for a network number or an identifier of 0.
-- If an OPEN has two four-byte capabilities, the last gives its number.
-- If one UPDATE both withdraws and announces a block, it's announced.
-- A NOTIFICATION empties the table, even under graceful restart, and two new OPENs may follow. A
-  session that's left closed is refused, and so is one whose two OPENs come from the same router.
-- An empty session file is accepted with no warning, unless it's standard output.
-- A made-up session's lines have no size limit, and may have four-byte numbers whatever was offered,
-  as if they had come in AS4_PATH.
-- A plan is refused if it lists a block twice or with bits set past its length, or if a changed route
-  can't be sent: it doesn't fit in a message, or AS4_PATH would lose its confederation hops.
+- Rule 3 is about a path and an aggregator. Numbers inside communities or `others` are sent as written.
+- A plan is refused if it lists a block twice or with bits set past its length, or if AS4_PATH would
+  lose a changed route's confederation hops.
+- The output has only UPDATEs, with no OPEN and no end-of-table marker. It's empty if nothing changed.
+
+### Text and files
 - A comment with a control character other than a tab, or with U+2028 or U+2029, is refused. It may be
   hiding lines that end some other way, such as with a bare CR, or that were overwritten with zeros.
   But a comment may end with form feeds or CRs, since those hide nothing.
-- Damage that leaves a valid input can't be noticed, such as a changed digit, a saved file that's cut
-  between two messages, or text that's cut after a word or inside a number.
-- The output has only UPDATEs, with no OPEN and no end-of-table marker. It's empty if nothing changed.
 - Only one input can be `-`, and a pipe can be only one of the inputs, by whatever names. Standard
   input can be two inputs if it's a regular file, as with `- /dev/stdin`.
-- `--out` is replaced whole or not at all, and can't be a file that's an input, even by a link or
-  through standard input.
-- A file that another program pipes in or out can't be recognized as `--out` or as standard output.
-- Standard error isn't compared with the inputs, so `>> plan 2>&1` appends the refusal to the plan.
-- A refused run writes nothing, so a withheld route that the neighbor holds stays until a run succeeds.
-  That includes a plan whose routes are all withheld, which needs `--allow-empty-plan`.
+
+### Policies
 - A policy may have no rules, and then every route is rejected. One with no `internal` or `external N`
   line is refused, even with `--allow-empty-plan`.
-- `external N` puts N before a path that already begins with it, as one that `table` printed may.
-- `internal` doesn't insist that a route has a `local-pref`.
 - A policy's list may repeat an item or have items that overlap. `prepend` keeps its order and repeats.
 - An action such as `next-hop=0.0.0.0` or `prepend=0` isn't a mistake in the policy. It's refused when
   a new or changed route would be sent with it.
-- A path that ends with a set matches no `from` item. Nor does one that ends with a confederation's
-  hop, unless all its hops are a confederation's, which is `local`.
-- Each block is judged by itself, so withholding one doesn't withhold another that's inside it.
 - `community`, `remove-communities` and `add-communities` don't look at large or extended communities.
+- Each block is judged by itself, so withholding one doesn't withhold another that's inside it.
+- A refused run writes nothing, so a withheld route that the neighbor holds stays until a run succeeds.
+  That includes a plan whose routes are all withheld, which needs `--allow-empty-plan`.
 - The report counts the plan's blocks, whether or not they've changed or are left. The summary counts
   those of the table that the neighbor should hold, after `--leave`.
-- An empty or malformed `--leave` is a wrong command line, and is found before any file is read.
-- If `--leave` is given more than once, all its lists count.
-- A left route stays whatever its own attributes are, even no-export. Only the plan's marks withhold.
-  To keep a held route that the policy withholds, take its block out of the plan.
-- A block outside `--leave` is withdrawn as planned, even if its replacement is left unannounced.
